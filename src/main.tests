@@ -1,0 +1,71 @@
+// These tests run the real main on a simulated machine.
+import server/scenarios { CommandResult, check_all_or_nothing, read_file, run_command, write_file }
+
+// D and E are accessible, and 104 needs that.
+const first_roster = """
+  unit,space,accessible,needs_accessible
+  101,A,no,no
+  102,B,no,no
+  103,C,no,no
+  104,D,yes,yes
+  105,E,yes,no
+
+  """
+
+fn with_roster(scene: fn()) {
+  scenarios.run(main, autostart: false, files: [("roster.csv", first_roster)], scene)
+}
+
+fn with_complex(scene: fn()) {
+  with_roster(() => {
+    expect swapring("init roster.csv") == printed("Made the folder for 5 residents.")
+    scene()
+  })
+}
+
+fn swapring(command: Str) -> CommandResult { run_command("lot {command}") }
+
+fn printed(lines: Str) -> CommandResult { CommandResult { stdout: "{lines}\n" } }
+
+fn stopped(exit_code: Int, message: Str) -> CommandResult {
+  CommandResult { exit_code, stderr: "swapring: {message}\n" }
+}
+
+test "list prints the roster that init was given" with scenarios {
+  with_complex(() => {
+    expect swapring("list") == CommandResult { stdout: first_roster }
+  })
+}
+
+test "init never replaces a folder" with scenarios {
+  with_complex(() => {
+    write_file("other.csv", "unit,space,accessible,needs_accessible\n101,B,no,no\n")
+    expect swapring("init other.csv") == stopped(1, "that folder exists already")
+    expect swapring("list").stdout == first_roster
+  })
+}
+
+test "a bad roster makes no folder" with scenarios {
+  with_roster(() => {
+    write_file("twice.csv", "{first_roster}106,A,no,no\n")
+    expect swapring("init twice.csv")
+      == stopped(2, "the roster can't be used: space A is listed twice")
+    expect swapring("init absent.csv").exit_code == 2
+    expect swapring("list") == stopped(3, "\"lot\": no such file or folder")
+  })
+}
+
+test "whatever fails, init makes the whole folder or none" with scenarios {
+  with_roster(() => check_all_or_nothing("lot init roster.csv", reads: ["lot list"]))
+}
+
+test "a damaged record is reported" with scenarios {
+  with_complex(() => {
+    write_file("lot/residents/101.json", read_file("lot/residents/102.json") else "")
+    expect swapring("list")
+      == stopped(3, "the folder is damaged: residents/101.json is another unit's record")
+    write_file("lot/residents/101.json", "")
+    expect swapring("list").stderr
+      .starts_with("swapring: the folder is damaged: residents/101.json")
+  })
+}

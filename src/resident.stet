@@ -1,0 +1,26 @@
+// What's known about one resident. The shared folder has one of these records for each.
+import json { Json }
+
+// A unit's name is part of a file's name, so this leaves room below the usual limit of 255 bytes.
+const max_name_bytes = 100
+
+// The name of a unit or a space, such as 101동1203호 or B2-041.
+pub type Name = Text
+  where is_name(it), "must be 1 to 100 bytes of Hangul, Latin letters, digits and inner hyphens"
+
+fn is_name(text: Str) -> Bool {
+  1 <= text.size <= max_name_bytes
+    and not text.starts_with("-")
+    and not text.ends_with("-")
+    and text.chars.all(c => c is '가'..='힣' | 'a'..='z' | 'A'..='Z' | '0'..='9' | '-')
+}
+
+pub data Space { name: Name, is_accessible: Bool }
+
+pub data Resident { unit: Name, space: Space, needs_accessible: Bool }
+
+pub Resident is Json { is_saved = true }
+
+expect ["101동1203호", "B2-041", "7"].all(is_name)
+expect not ["", "-a", "a-", "..", "a/b", "a b", "a,b", "a\n"].any(is_name)
+expect is_name("a".repeat(100)) and not is_name("a".repeat(101))

@@ -1,0 +1,73 @@
+// The roster is a CSV file that says who has which space. `init` reads one, and `list` prints one.
+import csv
+import ./resident { Name, Resident, Space }
+
+type Answer = yes | no
+
+data Row { unit: Name, space: Name, accessible: Answer, needs_accessible: Answer }
+Row is csv.Csv
+
+pub data Invalid { reason: Text }
+
+// Returns the residents in the roster's order.
+pub fn parse(text: Str) -> List<Resident> {
+  // Each unit starts with one space, which nobody else has.
+  claim if succeeds {
+    every i in 0..result.size, j in 0..i {
+      result[i].unit != result[j].unit and result[i].space.name != result[j].space.name
+    }
+  }
+
+  rows = csv.decode<Row>(text, ',') catch e { fail Invalid { reason: "{e}" } }
+  if rows.is_empty() { fail Invalid { reason: "it has no residents" } }
+  if first_repeat(rows.map(row => row.unit)) is some(unit) {
+    fail Invalid { reason: "unit {unit} is listed twice" }
+  }
+
+  if first_repeat(rows.map(row => row.space)) is some(space) {
+    fail Invalid { reason: "space {space} is listed twice" }
+  }
+
+  rows.map(row => Resident {
+    unit: row.unit,
+    space: Space { name: row.space, is_accessible: row.accessible is :yes },
+    needs_accessible: row.needs_accessible is :yes,
+  })
+}
+
+// Ignores case, since b2-041 beside B2-041 is a slip, and some disks take them for one file.
+fn first_repeat(names: [Name]) -> Name? {
+  claim if result is none {
+    every i in 0..names.size, j in 0..i { names[i] != names[j] }
+  }
+
+  var seen = Set<Text>()
+  for at, name in names {
+    invariant every i in 0..at { seen.has(names[i].lower_ascii()) }
+    invariant every i in 0..at, j in 0..i { names[i] != names[j] }
+
+    if seen.has(name.lower_ascii()) { return name }
+    seen.add(name.lower_ascii())
+  }
+
+  none
+}
+
+pub fn format(residents: [Resident]) -> Text {
+  var out = csv.Writer.for_programs(',', line_ending: :lf)
+  out.write_header<Row>()
+  for each in residents {
+    out.write_row([
+      each.unit,
+      each.space.name,
+      yes_or_no(each.space.is_accessible),
+      yes_or_no(each.needs_accessible),
+    ])
+  }
+
+  out.take_text()
+}
+
+fn yes_or_no(is_so: Bool) -> Text {
+  if is_so { "yes" } else { "no" }
+}

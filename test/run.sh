@@ -1,0 +1,16 @@
+#!/bin/sh
+# Takes the built program, $PROGRAM, through its commands on a real disk.
+set -e
+
+cat > roster.csv <<END
+unit,space,accessible,needs_accessible
+101동101호,B1-01,no,no
+101동202호,B1-02,no,no
+102동303호,B2-07,no,no
+102동404호,B1-09,yes,yes
+END
+
+# The folder takes its permissions from the umask, so that several accounts can share it.
+(umask 002 && "$PROGRAM" lot init roster.csv)
+[ -z "$(find lot ! -perm -g+w)" ]
+"$PROGRAM" lot list | diff roster.csv -
