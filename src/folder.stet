@@ -2,10 +2,12 @@
 //
 //     complex.json          the units and spaces, which never change
 //     residents/UNIT.json   one resident's record
+//     locks                 an empty file, with a byte to lock for each unit in complex.json
 import file_trees
 import io
 import json { Json }
 import system
+import ./locks { Locks }
 import ./resident { Name, Resident, Space }
 
 pub data Complex { units: List<Name>, spaces: List<Space> }
@@ -14,9 +16,12 @@ Complex is Json { is_saved = true }
 // A file doesn't hold what this program would have written there.
 pub data Damaged { reason: Text }
 
+// The complex has no unit or space of this name.
+pub type Unknown = unit(Name) | space(Name)
+
 // Other people can write to the folder, so it's reached through an io.Folder, which follows no
 // link.
-pub type SharedFolder { files: io.Folder, pub readonly complex: Complex }
+pub type SharedFolder { files: io.Folder, pub readonly complex: Complex, lock_wait: Duration }
 
 // Makes the folder, which appears whole or not at all. It never replaces one that has files in it.
 pub fn create(path: Path, residents: [Resident]) {
@@ -28,17 +33,36 @@ pub fn create(path: Path, residents: [Resident]) {
   options = system.TreeOptions { max_total_bytes: Size.largest(), mode: 0o666 }
   file_trees.save_tree_with(path, options, (edit tree) => {
     tree.add_file("complex.json", add => add(json.encode(complex)))
+    tree.add_file("locks", _ => {})
     for each in residents {
       tree.add_file(record_file(each.unit), add => add(json.encode(each)))
     }
   })
 }
 
-pub fn open(path: Path) -> SharedFolder {
+pub fn open(path: Path, lock_wait: Duration) -> SharedFolder {
   files = io.Folder.open_to_edit(path)
   complex = read_json<Complex>(files, "complex.json")
-  SharedFolder { files, complex }
+  SharedFolder { files, complex, lock_wait }
 }
+
+pub fn SharedFolder.space(self, name: Name) -> Space {
+  @complex.spaces.first_where(space => space.name == name) else fail Unknown.space(name)
+}
+
+// Locks these units' records, in the roster's order.
+pub fn SharedFolder.lock(self, units: [Name]) -> Locks {
+  for unit in units {
+    if not @complex.units.has(unit) { fail Unknown.unit(unit) }
+  }
+
+  locks.lock_some(@lock_file(), @complex.units.map(unit => units.has(unit)), @lock_wait)
+}
+
+pub fn SharedFolder.lock_all(self) -> Locks { locks.lock_all(@lock_file(), @lock_wait) }
+
+// A missing file isn't made again, since another process may hold locks on the one that was there.
+fn SharedFolder.lock_file(self) -> io.File { @files.open_to_write("locks", create: false) }
 
 pub fn SharedFolder.read_record(self, unit: Name) -> Resident {
   record = read_json<Resident>(@files, record_file(unit))
@@ -51,6 +75,10 @@ pub fn SharedFolder.read_record(self, unit: Name) -> Resident {
 
 pub fn SharedFolder.read_records(self, units: [Name]) -> List<Resident> {
   units.map(unit => @read_record(unit))
+}
+
+pub fn SharedFolder.save_record(self, record: Resident) {
+  @files.save(record_file(record.unit), json.encode(record))
 }
 
 fn record_file(unit: Name) -> Text { "residents/{unit}.json" }

@@ -5,15 +5,29 @@ import cli
 import error
 import io
 import system
-import ./folder
+import ./folder { SharedFolder }
+import ./group { Action }
+import ./locks
+import ./report
+import ./resident { Name }
 import ./roster
+import ./store
 
 // Finds rings of residents who want each other's parking spaces, and swaps them all at once.
-data Options { folder: cli.File, command: Command }
+data Options {
+  folder: cli.File,
+  wait: Duration = 10s,  // how long to wait for records that another terminal has locked
+  command: Command,
+}
 
 type Command =
-  | init(roster: cli.File)  // make the shared folder from a CSV file
-  | list                    // print who has which space, as CSV
+  | init(roster: cli.File)                    // make the shared folder from a CSV file
+  | post(unit: Name, spaces: Spaces)          // add spaces that you'd accept
+  | withdraw(unit: Name, spaces: List<Name>)  // take back these wishes, or all of them
+  | show(unit: Name)                          // print a resident's space and wishes
+  | list                                      // print who has which space, as CSV
+
+type Spaces = List<Name> where it.size > 0
 
 Options is cli.Cli { folder as "FOLDER", command as "COMMAND" }
 
@@ -21,22 +35,34 @@ table Exit | code: u8 {
   refused  | 1
   misused  | 2
   failed   | 3
+  busy     | 4
 }
 
 fn run(options: Options) {
   path = options.folder.path()
+  if options.command is :init(file) { return init(path, file.path()) }
+
+  shared = folder.open(path, options.wait)
   match options.command {
-    :init(file) => {
-      text = io.read_text(file.path()) catch e { fail roster.Invalid { reason: "{e}" } }
-      residents = roster.parse(text)
-      folder.create(path, residents)
-      Console.print("Made the folder for {residents.size.with_noun("resident", "residents")}.")
-    }
-    :list => {
-      shared = folder.open(path)
-      io.write_stdout(roster.format(shared.read_records(shared.complex.units)))
-    }
+    :init(_) => panic("init was handled above")
+    :post(unit, spaces) => act(shared, unit, :post(spaces.map(name => shared.space(name))))
+    :withdraw(unit, []) => act(shared, unit, :withdraw_all)
+    :withdraw(unit, spaces) =>
+      act(shared, unit, :withdraw(spaces.map(name => shared.space(name).name)))
+    :show(unit) => act(shared, unit, :look)
+    :list => io.write_stdout(roster.format(store.snapshot(shared)))
   }
+}
+
+fn init(path: Path, roster_file: Path) {
+  text = io.read_text(roster_file) catch e { fail roster.Invalid { reason: "{e}" } }
+  residents = roster.parse(text)
+  folder.create(path, residents)
+  Console.print("Made the folder for {residents.size.with_noun("resident", "residents")}.")
+}
+
+fn act(shared: SharedFolder, unit: Name, action: Action) {
+  Console.print(report.status(store.act(shared, unit, action), unit))
 }
 
 fn stop(exit: Exit, message: Str) -> u8 {
@@ -47,6 +73,10 @@ fn main() -> u8 {
   options = cli.read<Options>("swapring") catch e { return cli.report(e) }
   run(options) catch failure {
     return match failure {
+      group.Refusal(reason) => stop(:refused, report.refusal(reason))
+      folder.Unknown(:unit(name)) => stop(:refused, "there's no unit {name}")
+      folder.Unknown(:space(name)) => stop(:refused, "there's no space {name}")
+      locks.Busy(_) => stop(:busy, "another terminal is busy with these records, so try again")
       roster.Invalid(e) => stop(:misused, "the roster can't be used: {e.reason}")
       folder.Damaged(e) => stop(:failed, "the folder is damaged: {e.reason}")
       error.Error(e) if e.code == "exists" => stop(:refused, "that folder exists already")

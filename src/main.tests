@@ -1,5 +1,7 @@
 // These tests run the real main on a simulated machine.
-import server/scenarios { CommandResult, check_all_or_nothing, read_file, run_command, write_file }
+import server/scenarios {
+  CommandResult, check_all_or_nothing, check_concurrent, read_file, run_command, write_file,
+}
 
 // D and E are accessible, and 104 needs that.
 const first_roster = """
@@ -67,5 +69,49 @@ test "a damaged record is reported" with scenarios {
     write_file("lot/residents/101.json", "")
     expect swapring("list").stderr
       .starts_with("swapring: the folder is damaged: residents/101.json")
+  })
+}
+
+test "posts add up, and can be withdrawn singly or all at once" with scenarios {
+  with_complex(() => {
+    expect swapring("post 101 C B C") == printed("101 has space A.\nWishes: C B")
+    expect swapring("post 101 B E") == printed("101 has space A.\nWishes: C B E")
+    expect swapring("withdraw 101 B D") == printed("101 has space A.\nWishes: C E")
+    expect swapring("show 101") == printed("101 has space A.\nWishes: C E")
+    expect swapring("withdraw 101") == printed("101 has space A.\nNo wishes.")
+  })
+}
+
+test "a post with one bad space adds none" with scenarios {
+  with_complex(() => {
+    expect swapring("post 104 E Z") == stopped(1, "there's no space Z")
+    expect swapring("post 104 E D") == stopped(1, "D is your own space")
+    expect swapring("post 104 E A") == stopped(1, "you need an accessible space, and A isn't one")
+    expect swapring("show 104")
+      == printed("104 has space D (accessible).\nNeeds an accessible space.\nNo wishes.")
+  })
+}
+
+test "names that the complex doesn't have are refused" with scenarios {
+  with_complex(() => {
+    expect swapring("post 999 A") == stopped(1, "there's no unit 999")
+    expect swapring("withdraw 101 Z") == stopped(1, "there's no space Z")
+    expect swapring("show ../complex").exit_code == 2
+    expect swapring("post 101").exit_code == 2
+  })
+}
+
+table WishCommand | arguments: Str {
+  post            | "lot post 101 C"
+  post_another    | "lot post 101 E"
+  withdraw        | "lot withdraw 101"
+}
+
+test "one resident at two terminals loses no change" with scenarios {
+  with_complex(() => {
+    expect swapring("post 101 B").exit_code == 0
+    first = each(WishCommand.all)
+    second = each(WishCommand.all)
+    check_concurrent(first.arguments, second.arguments, reads: ["lot show 101"], busy: ["is busy"])
   })
 }

@@ -17,9 +17,19 @@ fn is_name(text: Str) -> Bool {
 
 pub data Space { name: Name, is_accessible: Bool }
 
-pub data Resident { unit: Name, space: Space, needs_accessible: Bool }
+pub data Resident {
+  unit: Name,
+  space: Space,
+  needs_accessible: Bool,
+  wishes: List<Name> = [],  // The spaces that they'd accept, in the order that they posted them.
+}
 
 pub Resident is Json { is_saved = true }
+
+// Someone who needs an accessible space, and has one, can only move to another.
+pub fn Resident.can_use(self, space: Space) -> Bool {
+  space.is_accessible or not (@needs_accessible and @space.is_accessible)
+}
 
 expect ["101동1203호", "B2-041", "7"].all(is_name)
 expect not ["", "-a", "a-", "..", "a/b", "a b", "a,b", "a\n"].any(is_name)

@@ -1,0 +1,50 @@
+// Locks on records. Record number n is locked by an fcntl lock on byte n of one file, so the kernel
+// releases it when the process ends, however that happens.
+//
+// A process holds one Locks at a time, and takes its records in rising order. So it only waits for
+// a record that's above all those that it holds, and no processes can wait for each other in a
+// circle. To lock more records, drop the Locks and start again.
+import io
+import tasks
+
+const retry_interval = 2ms
+
+// The records stay locked until this is dropped.
+pub type Locks { file: io.File }
+
+// Another process held a record for all of the wait.
+pub data Busy {}
+
+// Locks each record whose number is true in `is_wanted`.
+pub fn lock_some(take file: io.File, is_wanted: [Bool], wait: Duration) -> Locks {
+  claim before lock_range(_, next, _, _) {
+    every lock_range(_, earlier, _, _) returned _ { earlier < next }
+  }
+
+  deadline = Clock.monotonic() + wait
+  for number, wanted in is_wanted {
+    if wanted { lock_range(file, number, 1, deadline) }
+  }
+
+  Locks { file }
+}
+
+// Locks every record in one step, so it holds none while it waits.
+pub fn lock_all(take file: io.File, wait: Duration) -> Locks {
+  lock_range(file, 0, Size.largest(), Clock.monotonic() + wait)
+  Locks { file }
+}
+
+fn lock_range(file: io.File, first: Size, count: Size, deadline: MonotonicTime) {
+  require count > 0
+
+  loop {
+    match Disk.lock(file.handle, first, count, :exclusive) {
+      :done => return
+      :failed(:busy) => {}
+      :failed(reason) => fail file.error(reason)
+    }
+
+    if Clock.monotonic() >= deadline or tasks.sleep(retry_interval) is not :woke { fail Busy {} }
+  }
+}
