@@ -2,6 +2,7 @@
 //
 //     complex.json          the units and spaces, which never change
 //     residents/UNIT.json   one resident's record
+//     journal/UNIT.json     a change that's being written, named after its first record
 //     locks                 an empty file, with a byte to lock for each unit in complex.json
 import file_trees
 import io
@@ -12,6 +13,10 @@ import ./resident { Name, Resident, Space }
 
 pub data Complex { units: List<Name>, spaces: List<Space> }
 Complex is Json { is_saved = true }
+
+// The new records of one change.
+pub data Entry { records: List<Resident> } where records.size > 0
+Entry is Json { is_saved = true }
 
 // A file doesn't hold what this program would have written there.
 pub data Damaged { reason: Text }
@@ -34,6 +39,7 @@ pub fn create(path: Path, residents: [Resident]) {
   file_trees.save_tree_with(path, options, (edit tree) => {
     tree.add_file("complex.json", add => add(json.encode(complex)))
     tree.add_file("locks", _ => {})
+    tree.add_folder("journal")
     for each in residents {
       tree.add_file(record_file(each.unit), add => add(json.encode(each)))
     }
@@ -42,6 +48,7 @@ pub fn create(path: Path, residents: [Resident]) {
 
 pub fn open(path: Path, lock_wait: Duration) -> SharedFolder {
   files = io.Folder.open_to_edit(path)
+  io.sync_parent(path)  // `create` may have been killed just before it made the name durable.
   complex = read_json<Complex>(files, "complex.json")
   SharedFolder { files, complex, lock_wait }
 }
@@ -80,6 +87,31 @@ pub fn SharedFolder.read_records(self, units: [Name]) -> List<Resident> {
 pub fn SharedFolder.save_record(self, record: Resident) {
   @files.save(record_file(record.unit), json.encode(record))
 }
+
+// It's safe to call this with no lock, though other processes' entries may come and go meanwhile.
+pub fn SharedFolder.read_entries(self) -> List<Entry> {
+  var entries = List<Entry>()
+  for name in @files.list_names("journal") {
+    if file_trees.is_unfinished(name) { continue }
+    file = "journal/{name}"
+    entry = read_json<Entry>(@files, file) catch io.Error { reason: :missing, .. } { continue }
+    if entry_file(entry) != file { fail Damaged { reason: "{file} is another unit's entry" } }
+    entries.push(entry)
+  }
+
+  entries
+}
+
+pub fn SharedFolder.save_entry(self, entry: Entry) {
+  @files.save(entry_file(entry), json.encode(entry))
+}
+
+pub fn SharedFolder.remove_entry(self, entry: Entry) { @files.remove(entry_file(entry)) }
+
+pub fn SharedFolder.sync_journal(self) { @files.sync("journal") }
+
+// Two changes can't need the same name at once, since each holds its first record's lock.
+fn entry_file(entry: Entry) -> Text { "journal/{entry.records[0].unit}.json" }
 
 fn record_file(unit: Name) -> Text { "residents/{unit}.json" }
 

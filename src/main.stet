@@ -7,6 +7,7 @@ import io
 import system
 import ./folder { SharedFolder }
 import ./group { Action }
+import ./journal
 import ./locks
 import ./report
 import ./resident { Name }
@@ -79,6 +80,7 @@ fn main() -> u8 {
       locks.Busy(_) => stop(:busy, "another terminal is busy with these records, so try again")
       roster.Invalid(e) => stop(:misused, "the roster can't be used: {e.reason}")
       folder.Damaged(e) => stop(:failed, "the folder is damaged: {e.reason}")
+      journal.InDoubt(e) => stop(:failed, "{e.cause}. Use show to see whether the change was made")
       error.Error(e) if e.code == "exists" => stop(:refused, "that folder exists already")
       error.Error(e) => stop(:failed, "{e}")
       io.Error(e) => stop(:failed, "{e}")

@@ -115,3 +115,42 @@ test "one resident at two terminals loses no change" with scenarios {
     check_concurrent(first.arguments, second.arguments, reads: ["lot show 101"], busy: ["is busy"])
   })
 }
+
+test "whatever fails, a withdrawal happens or doesn't" with scenarios {
+  with_complex(() => {
+    expect swapring("post 101 B C").exit_code == 0
+    check_all_or_nothing("lot withdraw 101", reads: ["lot show 101"])
+  })
+}
+
+// Leaves the folder as a process would that died between the two records of a swap.
+fn leave_half_a_swap() {
+  first = `{"unit":"101","space":{"name":"B","is_accessible":false},"needs_accessible":false}`
+  second = `{"unit":"102","space":{"name":"A","is_accessible":false},"needs_accessible":false}`
+  write_file("lot/journal/101.json", "\{\"records\":[{first},{second}]}")
+  write_file("lot/residents/101.json", first)
+}
+
+test "the next command to need one of its records finishes a half-done change" with scenarios {
+  with_complex(() => {
+    leave_half_a_swap()
+    expect swapring("show 103").exit_code == 0
+    expect read_file("lot/journal/101.json") is not none
+
+    expect swapring(each("show 101", "show 102", "post 102 C", "list")).exit_code == 0
+    expect read_file("lot/journal/101.json") is none
+    expect swapring("list").stdout.contains("101,B,no,no\n102,A,no,no\n")
+  })
+}
+
+test "two commands can come upon the same half-done change" with scenarios {
+  with_complex(() => {
+    leave_half_a_swap()
+    check_concurrent(
+      "lot post 102 C",
+      each("lot post 101 E", "lot list"),
+      reads: ["lot show 101", "lot show 102"],
+      busy: ["is busy"],
+    )
+  })
+}
