@@ -31,6 +31,10 @@ pub fn Resident.can_use(self, space: Space) -> Bool {
   space.is_accessible or not (@needs_accessible and @space.is_accessible)
 }
 
+pub fn Resident.wants(self, space: Space) -> Bool {
+  space.name != @space.name and @wishes.has(space.name) and @can_use(space)
+}
+
 expect ["101동1203호", "B2-041", "7"].all(is_name)
 expect not ["", "-a", "a-", "..", "a/b", "a b", "a,b", "a\n"].any(is_name)
 expect is_name("a".repeat(100)) and not is_name("a".repeat(101))

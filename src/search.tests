@@ -1,0 +1,70 @@
+import random
+import ./resident { Space }
+
+// Unit n has space Sn.
+fn with_wishes(wishes: [List<Int>]) -> List<Resident> {
+  List.filled_by(wishes.size, n => Resident {
+    unit: "{n}",
+    space: Space { name: "S{n}", is_accessible: false },
+    needs_accessible: false,
+    wishes: wishes[n].map(wish => Name("S{wish}")),
+  })
+}
+
+fn ring_of_first(wishes: [List<Int>]) -> Text {
+  (find_ring(with_wishes(wishes), "0") else ["none"]).join(" ")
+}
+
+test "the shortest ring wins, and then the earliest wish" {
+  expect ring_of_first([[1, 3], [2], [0], [0]]) == "0 3"
+  expect ring_of_first([[2, 1], [0], [0]]) == "0 2"
+}
+
+test "a ring has two to five members, and includes the searcher" {
+  expect ring_of_first([[0]]) == "none"
+  expect ring_of_first([[1], [2], [3], [4], [0]]) == "0 1 2 3 4"
+  expect ring_of_first([[1], [2], [3], [4], [5], [0]]) == "none"
+  expect ring_of_first([[1], [2], [1]]) == "none"
+  expect ring_of_first([]) == "none"
+}
+
+fn would_take(wisher: Resident, holder: Resident) -> Bool {
+  loses_access =
+    wisher.needs_accessible and wisher.space.is_accessible and not holder.space.is_accessible
+  wisher.wishes.has(holder.space.name) and not loses_access
+}
+
+// Tries every way to extend the path to a ring of that size.
+fn can_close(residents: [Resident], path: [Int], size: Int) -> Bool {
+  last = residents[path[path.size - 1]]
+  if path.size == size { return would_take(last, residents[path[0]]) }
+  for next, holder in residents {
+    if not path.has(next)
+        and would_take(last, holder)
+        and can_close(residents, path + [next], size) {
+      return true
+    }
+  }
+
+  false
+}
+
+test "agrees with trying every ring" (seed: u64) {
+  var rng = random.new(seed)
+  var residents =
+    with_wishes(List.filled_by(7, _ => List.filled_by(1 + rng.below(2), _ => rng.below(7))))
+  for edit each in residents {
+    each.space.is_accessible = rng.below(2) == 0
+    each.needs_accessible = rng.below(4) == 0
+  }
+
+  shortest = [2, 3, 4, 5].first_where(size => can_close(residents, [0], size))
+  found = find_ring(residents, "0")
+  expect found?.size == shortest
+
+  ring = (found else return).map(unit => unit.to_int() else panic("the units are numbers"))
+  expect ring[0] == 0
+  for at, member in ring {
+    expect would_take(residents[member], residents[ring[(at + 1) % ring.size]])
+  }
+}
