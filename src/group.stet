@@ -7,9 +7,44 @@ pub type Action = look | post(List<Space>) | withdraw(List<Name>) | withdraw_all
 
 pub type Refusal = own_space(Name) | not_accessible(Name)
 
+// Either residents who are in no ring, or all the members of one, in its order. In a ring, each
+// member is to get the next one's space, and the last is to get the first's.
 pub type Group { pub readonly members: List<Resident> }
 
-pub fn Group.of(take members: List<Resident>) -> Group { Group { members } }
+// Returns none if the records contradict each other.
+pub fn Group.of(take members: List<Resident>) -> Group? {
+  if are_free(members) or are_ring(members) { Group { members } } else { none }
+}
+
+fn are_free(members: [Resident]) -> Bool { members.all(member => member.ring.is_empty()) }
+
+fn are_ring(members: [Resident]) -> Bool {
+  units = members.map(member => member.unit)
+  can_trade(members) and members.all(member => member.ring == units)
+}
+
+// Whether there are several members, all different, who each want the next one's space.
+fn can_trade(members: [Resident]) -> Bool {
+  members.size >= 2
+    and (every i in 0..members.size, j in 0..i { members[i].unit != members[j].unit })
+    and (every i in 0..members.size { members[i].wants(next_space(members, i)) })
+}
+
+pub fn next_space(members: [Resident], at: Size) -> read Space {
+  require at < members.size
+
+  members[if at + 1 == members.size { 0 } else { at + 1 }].space
+}
+
+pub fn Group.is_ring(self) -> Bool { not are_free(@members) }
+
+// Holds the members in a ring, unless they're held already or can't trade. Returns whether it did.
+pub fn Group.offer(edit self) -> Bool {
+  if not are_free(@members) or not can_trade(@members) { return false }
+  ring = @members.map(member => member.unit)
+  @members = @members.map(member => Resident { ..member, ring })
+  true
+}
 
 // Carries out the action for the member at that position.
 pub fn Group.apply(edit self, actor: Size, action: Action) {
@@ -39,7 +74,15 @@ fn Group.post(edit self, actor: Size, spaces: [Space]) {
 fn Group.withdraw(edit self, actor: Size, spaces: [Name]) {
   require actor < @members.size
 
-  edit member = @members[actor]
-  if spaces.has(member.space.name) { fail Refusal.own_space(member.space.name) }
-  member.wishes.retain(wish => not spaces.has(wish))
+  own = @members[actor].space.name
+  if spaces.has(own) { fail Refusal.own_space(own) }
+  @members[actor].wishes.retain(wish => not spaces.has(wish))
+  call_off_if_broken(edit @members)
+}
+
+// Frees all of a ring's members if one of them no longer wants their part. They keep their wishes.
+fn call_off_if_broken(edit members: List<Resident>) {
+  if not can_trade(members) {
+    members = members.map(member => Resident { ..member, ring: [] })
+  }
 }

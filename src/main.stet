@@ -23,9 +23,10 @@ data Options {
 
 type Command =
   | init(roster: cli.File)                    // make the shared folder from a CSV file
-  | post(unit: Name, spaces: Spaces)          // add spaces that you'd accept
+  | post(unit: Name, spaces: Spaces)          // add spaces that you'd accept, and search
+  | search(unit: Name)                        // search for a ring again
   | withdraw(unit: Name, spaces: List<Name>)  // take back these wishes, or all of them
-  | show(unit: Name)                          // print a resident's space and wishes
+  | show(unit: Name)                          // print a resident's space, wishes and ring
   | list                                      // print who has which space, as CSV
 
 type Spaces = List<Name> where it.size > 0
@@ -40,26 +41,42 @@ table Exit | code: u8 {
 }
 
 fn run(options: Options) {
-  path = options.folder.path()
-  if options.command is :init(file) { return init(path, file.path()) }
-
-  shared = folder.open(path, options.wait)
   match options.command {
-    :init(_) => panic("init was handled above")
-    :post(unit, spaces) => act(shared, unit, :post(spaces.map(name => shared.space(name))))
-    :withdraw(unit, []) => act(shared, unit, :withdraw_all)
-    :withdraw(unit, spaces) =>
-      act(shared, unit, :withdraw(spaces.map(name => shared.space(name).name)))
-    :show(unit) => act(shared, unit, :look)
-    :list => io.write_stdout(roster.format(store.snapshot(shared)))
+    :init(roster_file) => init(options.folder.path(), roster_file.path())
+    :post(unit, spaces) => post(open(options), unit, spaces)
+    :search(unit) => search(open(options), unit)
+    :withdraw(unit, spaces) => withdraw(open(options), unit, spaces)
+    :show(unit) => act(open(options), unit, :look)
+    :list => io.write_stdout(roster.format(store.snapshot(open(options))))
   }
 }
+
+fn open(options: Options) -> SharedFolder { folder.open(options.folder.path(), options.wait) }
 
 fn init(path: Path, roster_file: Path) {
   text = io.read_text(roster_file) catch e { fail roster.Invalid { reason: "{e}" } }
   residents = roster.parse(text)
   folder.create(path, residents)
   Console.print("Made the folder for {residents.size.with_noun("resident", "residents")}.")
+}
+
+// The wishes are saved before the search. So if two people post the last wishes of a ring at the
+// same time, at least one of their searches sees it.
+fn post(shared: SharedFolder, unit: Name, spaces: [Name]) {
+  _ = store.act(shared, unit, :post(spaces.map(name => shared.space(name))))
+  Console.print("Posted.")
+  search(shared, unit)
+}
+
+fn search(shared: SharedFolder, unit: Name) {
+  store.offer_ring(shared, unit)
+  act(shared, unit, :look)
+}
+
+fn withdraw(shared: SharedFolder, unit: Name, spaces: [Name]) {
+  // A mistyped name is refused, or it would look like a withdrawal that had worked.
+  for name in spaces { _ = shared.space(name) }
+  act(shared, unit, if spaces.is_empty() { :withdraw_all } else { :withdraw(spaces) })
 }
 
 fn act(shared: SharedFolder, unit: Name, action: Action) {

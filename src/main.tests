@@ -1,4 +1,5 @@
 // These tests run the real main on a simulated machine.
+import tasks
 import server/scenarios {
   CommandResult, check_all_or_nothing, check_concurrent, read_file, run_command, write_file,
 }
@@ -74,10 +75,12 @@ test "a damaged record is reported" with scenarios {
 
 test "posts add up, and can be withdrawn singly or all at once" with scenarios {
   with_complex(() => {
-    expect swapring("post 101 C B C") == printed("101 has space A.\nWishes: C B")
-    expect swapring("post 101 B E") == printed("101 has space A.\nWishes: C B E")
-    expect swapring("withdraw 101 B D") == printed("101 has space A.\nWishes: C E")
-    expect swapring("show 101") == printed("101 has space A.\nWishes: C E")
+    expect swapring("post 101 C B C")
+      == printed("Posted.\n101 has space A.\nWishes: C B\nNo ring yet.")
+    expect swapring("post 101 B E")
+      == printed("Posted.\n101 has space A.\nWishes: C B E\nNo ring yet.")
+    expect swapring("withdraw 101 B D") == printed("101 has space A.\nWishes: C E\nNo ring yet.")
+    expect swapring("show 101") == printed("101 has space A.\nWishes: C E\nNo ring yet.")
     expect swapring("withdraw 101") == printed("101 has space A.\nNo wishes.")
   })
 }
@@ -152,5 +155,95 @@ test "two commands can come upon the same half-done change" with scenarios {
       reads: ["lot show 101", "lot show 102"],
       busy: ["is busy"],
     )
+  })
+}
+
+fn run_all(commands: [Str]) {
+  for command in commands { expect swapring(command).exit_code == 0 }
+}
+
+fn is_in_ring(unit: Str) -> Bool {
+  shown = swapring("show {unit}")
+  expect shown.exit_code == 0
+  shown.stdout.contains("In a ring")
+}
+
+// 101 is to move to B, 102 to C and 103 to A.
+fn with_ring(scene: fn()) {
+  with_complex(() => {
+    run_all(["post 102 C", "post 103 A", "post 101 B"])
+    scene()
+  })
+}
+
+const show_members: List<Text> = ["lot show 103", "lot show 102", "lot show 101"]
+
+test "the post that closes a ring offers it to every member, and moves nobody" with scenarios {
+  with_complex(() => {
+    run_all(["post 102 C", "post 103 A"])
+    expect swapring("post 101 E B") == printed("""
+      Posted.
+      101 has space A.
+      Wishes: E B
+      In a ring of 3:
+        101: A -> B
+        102: B -> C
+        103: C -> A
+      """)
+    expect is_in_ring("102") and is_in_ring("103") and not is_in_ring("105")
+    expect swapring("list").stdout == first_roster
+  })
+}
+
+test "withdrawing the offered space calls a ring off, and frees its members" with scenarios {
+  with_ring(() => {
+    run_all(["post 101 E", "post 105 A", "post 102 E", "withdraw 102 E"])
+    expect is_in_ring("102") and not is_in_ring("105")
+
+    expect swapring("withdraw 102 C") == printed("102 has space B.\nNo wishes.")
+    expect swapring("show 103") == printed("103 has space C.\nWishes: A\nNo ring yet.")
+    expect swapring("search 101").stdout.contains("  101: A -> E (accessible)\n  105: E -> A")
+  })
+}
+
+test "whatever fails, a ring holds all of its members or none" with scenarios {
+  with_ring(() => check_all_or_nothing("lot withdraw 102", reads: show_members))
+}
+
+test "whatever fails, a search offers a ring to all of its members or none" with scenarios {
+  with_ring(() => {
+    run_all(["post 101 E", "post 105 A", "withdraw 102"])
+    check_all_or_nothing("lot search 101", reads: ["lot show 105", "lot show 101"])
+  })
+}
+
+test "two posts at once don't miss the ring that they make" with scenarios {
+  with_complex(() => {
+    simulate(
+      only: [],
+      () => tasks.all(() => run_all(["post 101 B"]), () => run_all(["post 102 A"])),
+    )
+    expect is_in_ring("101") and is_in_ring("102")
+  })
+}
+
+test "two rings at once can't both hold one resident" with scenarios {
+  with_complex(() => {
+    run_all(["post 101 B C"])
+    simulate(
+      only: [],
+      () => tasks.all(() => run_all(["post 102 A"]), () => run_all(["post 103 A"])),
+    )
+    expect is_in_ring("101") and is_in_ring("102") != is_in_ring("103")
+  })
+}
+
+test "records that disagree about a ring are reported" with scenarios {
+  with_complex(() => {
+    backup = read_file("lot/residents/102.json") else ""
+    run_all(["post 102 A", "post 101 B"])
+    write_file("lot/residents/102.json", backup)
+    expect swapring("show 101")
+      == stopped(3, "the folder is damaged: the records of 101's ring disagree")
   })
 }

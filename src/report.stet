@@ -1,5 +1,5 @@
 // What a resident reads at the terminal.
-import ./group { Group, Refusal }
+import ./group { Group, Refusal, next_space }
 import ./resident { Name, Space }
 
 // Says where one member of the group stands.
@@ -10,7 +10,22 @@ pub fn status(group: Group, unit: Name) -> Text {
   lines.push(
     if member.wishes.is_empty() { "No wishes." } else { "Wishes: {member.wishes.join(" ")}" }
   )
+  if group.is_ring() {
+    lines.append(ring_lines(group))
+  } else if not member.wishes.is_empty() {
+    lines.push("No ring yet.")
+  }
+
   lines.join("\n")
+}
+
+fn ring_lines(ring: Group) -> List<Text> {
+  var lines: List<Text> = ["In a ring of {ring.members.size}:"]
+  for at, member in ring.members {
+    lines.push("  {member.unit}: {member.space.name} -> {describe(next_space(ring.members, at))}")
+  }
+
+  lines
 }
 
 fn describe(space: Space) -> Text {

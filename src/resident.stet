@@ -22,6 +22,7 @@ pub data Resident {
   space: Space,
   needs_accessible: Bool,
   wishes: List<Name> = [],  // The spaces that they'd accept, in the order that they posted them.
+  ring: List<Name> = [],    // The units in the ring that holds them, if any, in the ring's order.
 }
 
 pub Resident is Json { is_saved = true }

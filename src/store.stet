@@ -1,18 +1,66 @@
-// Reads and changes records while other terminals do too. Each function here locks what it needs,
-// and has let go by the time that it returns.
-import ./folder { Entry, SharedFolder }
+// Reads and changes records while other terminals do too. Each public function here locks what it
+// needs, and has let go by the time that it returns.
+import ./folder { Damaged, Entry, SharedFolder }
 import ./group { Action, Group }
 import ./journal
 import ./resident { Name, Resident }
+import ./search
 
 // Carries out one resident's action, and returns their group as it then is.
 pub fn act(shared: SharedFolder, unit: Name, action: Action) -> Group {
-  _locks = journal.lock_settled(shared, [unit])
-  was = shared.read_record(unit)
-  var now = Group.of([was])
-  now.apply(0, action)
-  if now.members[0] != was { journal.commit(shared, Entry { records: now.members }) }
-  now
+  // Which records to lock is only known once the resident's own is locked, and it can change
+  // whenever that's let go.
+  var units: List<Name> = [unit]
+  loop {
+    _locks = journal.lock_settled(shared, units)
+    ring = shared.read_record(unit).ring
+    needed: List<Name> = if ring.is_empty() { [unit] } else { ring }
+    actor = needed.find(unit) else fail Damaged { reason: "{unit} isn't in its own ring" }
+    if needed != units {
+      units = needed
+      continue
+    }
+
+    was = shared.read_records(units)
+    var now = Group.of(was) else fail Damaged { reason: "the records of {unit}'s ring disagree" }
+    now.apply(actor, action)
+    save_changes(shared, was, now)
+    return now
+  }
+}
+
+// Searches for a ring that the unit can be in, and holds its members in it.
+pub fn offer_ring(shared: SharedFolder, unit: Name) {
+  // An offer only fails if another terminal has changed one of its records since they were read.
+  while search.find_ring(free_residents(shared), unit) is some(ring) {
+    if try_offer(shared, ring) { return }
+  }
+}
+
+// This takes no locks, so that a search holds nobody up. So what it returns may be out of date.
+fn free_residents(shared: SharedFolder) -> List<Resident> {
+  var unwritten = Map<Name, Resident>()
+  for entry in shared.read_entries() {
+    for record in entry.records { unwritten[record.unit] = record }
+  }
+
+  shared.complex.units
+    .map(unit => unwritten.get(unit) else shared.read_record(unit))
+    .filter(record => record.ring.is_empty())
+}
+
+fn try_offer(shared: SharedFolder, ring: [Name]) -> Bool {
+  _locks = journal.lock_settled(shared, ring)
+  was = shared.read_records(ring)
+  var now = Group.of(was) else return false  // Some of them have joined another ring.
+  if not now.offer() { return false }
+  save_changes(shared, was, now)
+  true
+}
+
+fn save_changes(shared: SharedFolder, was: [Resident], now: Group) {
+  records = now.members.filter(member => not was.has(member))
+  if not records.is_empty() { journal.commit(shared, Entry { records }) }
 }
 
 // Returns every record, as they all were at one moment.
