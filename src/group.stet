@@ -3,9 +3,13 @@
 import ./resident { Name, Resident, Space }
 
 // What one resident can ask for.
-pub type Action = look | post(List<Space>) | withdraw(List<Name>) | withdraw_all
+pub type Action = look | post(List<Space>) | withdraw(List<Name>) | withdraw_all | confirm(Name)
 
-pub type Refusal = own_space(Name) | not_accessible(Name)
+pub type Refusal =
+  | own_space(Name)
+  | not_accessible(Name)
+  | not_offered(Name)
+  | too_late(new_space: Name)
 
 // Either residents who are in no ring, or all the members of one, in its order. In a ring, each
 // member is to get the next one's space, and the last is to get the first's.
@@ -16,7 +20,9 @@ pub fn Group.of(take members: List<Resident>) -> Group? {
   if are_free(members) or are_ring(members) { Group { members } } else { none }
 }
 
-fn are_free(members: [Resident]) -> Bool { members.all(member => member.ring.is_empty()) }
+fn are_free(members: [Resident]) -> Bool {
+  members.all(member => member.ring.is_empty() and not member.has_confirmed)
+}
 
 fn are_ring(members: [Resident]) -> Bool {
   units = members.map(member => member.unit)
@@ -55,6 +61,7 @@ pub fn Group.apply(edit self, actor: Size, action: Action) {
     :post(spaces) => @post(actor, spaces)
     :withdraw(spaces) => @withdraw(actor, spaces)
     :withdraw_all => @withdraw(actor, copy @members[actor].wishes)
+    :confirm(space) => @confirm(actor, space)
   }
 }
 
@@ -69,20 +76,47 @@ fn Group.post(edit self, actor: Size, spaces: [Space]) {
   }
 
   for space in spaces { member.wishes.push_unique(space.name) }
+  member.moved_from = none
 }
 
 fn Group.withdraw(edit self, actor: Size, spaces: [Name]) {
   require actor < @members.size
 
   own = @members[actor].space.name
+  if @members[actor].moved_from is not none { fail Refusal.too_late(own) }
   if spaces.has(own) { fail Refusal.own_space(own) }
   @members[actor].wishes.retain(wish => not spaces.has(wish))
   call_off_if_broken(edit @members)
 }
 
+// A confirmation names the space, so that it can't be taken for a different move if another ring
+// has replaced the one that the member saw.
+fn Group.confirm(edit self, actor: Size, space: Name) {
+  require actor < @members.size
+
+  // Repeating a confirmation is harmless, even once the ring has completed.
+  if @members[actor].moved_from is not none and @members[actor].space.name == space { return }
+  if not @is_ring() or next_space(@members, actor).name != space { fail Refusal.not_offered(space) }
+
+  @members[actor].has_confirmed = true
+  if @members.all(member => member.has_confirmed) { @members = completed(@members) }
+}
+
+// Gives each member the next one's space. Their wishes are spent.
+fn completed(members: [Resident]) -> List<Resident> {
+  List.filled_by(members.size, at => Resident {
+    ..members[at],
+    space: next_space(members, at),
+    wishes: [],
+    ring: [],
+    has_confirmed: false,
+    moved_from: members[at].space.name,
+  })
+}
+
 // Frees all of a ring's members if one of them no longer wants their part. They keep their wishes.
 fn call_off_if_broken(edit members: List<Resident>) {
   if not can_trade(members) {
-    members = members.map(member => Resident { ..member, ring: [] })
+    members = members.map(member => Resident { ..member, ring: [], has_confirmed: false })
   }
 }

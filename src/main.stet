@@ -25,6 +25,7 @@ type Command =
   | init(roster: cli.File)                    // make the shared folder from a CSV file
   | post(unit: Name, spaces: Spaces)          // add spaces that you'd accept, and search
   | search(unit: Name)                        // search for a ring again
+  | confirm(unit: Name, space: Name)          // agree to move to the space that a ring offers
   | withdraw(unit: Name, spaces: List<Name>)  // take back these wishes, or all of them
   | show(unit: Name)                          // print a resident's space, wishes and ring
   | list                                      // print who has which space, as CSV
@@ -45,6 +46,7 @@ fn run(options: Options) {
     :init(roster_file) => init(options.folder.path(), roster_file.path())
     :post(unit, spaces) => post(open(options), unit, spaces)
     :search(unit) => search(open(options), unit)
+    :confirm(unit, space) => act(open(options), unit, :confirm(space))
     :withdraw(unit, spaces) => withdraw(open(options), unit, spaces)
     :show(unit) => act(open(options), unit, :look)
     :list => io.write_stdout(roster.format(store.snapshot(open(options))))

@@ -1,7 +1,8 @@
 // These tests run the real main on a simulated machine.
 import tasks
 import server/scenarios {
-  CommandResult, check_all_or_nothing, check_concurrent, read_file, run_command, write_file,
+  CommandResult, check_all_or_nothing, check_concurrent, power_loss, read_file, run_command,
+  write_file,
 }
 
 // D and E are accessible, and 104 needs that.
@@ -186,9 +187,10 @@ test "the post that closes a ring offers it to every member, and moves nobody" w
       101 has space A.
       Wishes: E B
       In a ring of 3:
-        101: A -> B
-        102: B -> C
-        103: C -> A
+        101: A -> B, waiting
+        102: B -> C, waiting
+        103: C -> A, waiting
+      To agree: confirm 101 B
       """)
     expect is_in_ring("102") and is_in_ring("103") and not is_in_ring("105")
     expect swapring("list").stdout == first_roster
@@ -202,7 +204,8 @@ test "withdrawing the offered space calls a ring off, and frees its members" wit
 
     expect swapring("withdraw 102 C") == printed("102 has space B.\nNo wishes.")
     expect swapring("show 103") == printed("103 has space C.\nWishes: A\nNo ring yet.")
-    expect swapring("search 101").stdout.contains("  101: A -> E (accessible)\n  105: E -> A")
+    expect swapring("search 101").stdout
+      .contains("  101: A -> E (accessible), waiting\n  105: E -> A")
   })
 }
 
@@ -245,5 +248,100 @@ test "records that disagree about a ring are reported" with scenarios {
     write_file("lot/residents/102.json", backup)
     expect swapring("show 101")
       == stopped(3, "the folder is damaged: the records of 101's ring disagree")
+  })
+}
+
+// The spaces of 101 to 105.
+fn spaces() -> Text {
+  listed = swapring("list")
+  expect listed.exit_code == 0
+  listed.stdout.lines()[1..].map(line => line.split(',').get(1) else "?").join("")
+}
+
+// The ring lacks only 103's confirmation.
+fn with_last_to_confirm(scene: fn()) {
+  with_ring(() => {
+    run_all(["confirm 101 B", "confirm 102 C"])
+    scene()
+  })
+}
+
+const too_late = stopped(1, "too late: your ring is complete, and your space is now B")
+
+test "the last confirmation moves everyone" with scenarios {
+  with_last_to_confirm(() => {
+    expect swapring("confirm 101 B").stdout.ends_with("B -> C, confirmed\n  103: C -> A, waiting\n")
+    expect spaces() == "ABCDE"
+
+    moved = printed("103 has space A.\nMoved from C: the ring is complete.")
+    expect swapring("confirm 103 A") == moved
+    expect swapring("confirm 103 A") == moved
+    expect swapring(each("withdraw 101", "withdraw 101 B")) == too_late
+    expect spaces() == "BCADE"
+  })
+}
+
+test "a confirmation counts only for the ring that it was given in" with scenarios {
+  with_last_to_confirm(() => {
+    expect swapring("confirm 103 B") == stopped(1, "no ring offers you B now")
+    run_all(["withdraw 101"])
+    expect swapring("confirm 103 A") == stopped(1, "no ring offers you A now")
+
+    run_all(["post 101 B", "confirm 103 A", "confirm 101 B"])
+    expect spaces() == "ABCDE"
+    run_all(["confirm 102 C"])
+    expect spaces() == "BCADE"
+  })
+}
+
+test "a wish is for a space, whoever has it by then" with scenarios {
+  with_last_to_confirm(() => {
+    run_all(["post 105 A", "confirm 103 A", "post 103 E", "confirm 105 A", "confirm 103 E"])
+    expect spaces() == "BCEDA"
+  })
+}
+
+test "whatever fails, the last confirmation moves everyone or nobody" with scenarios {
+  with_last_to_confirm(() => check_all_or_nothing("lot confirm 103 A", reads: show_members))
+}
+
+table RingCommand | arguments: Str {
+  confirm_last    | "lot confirm 103 A"
+  withdraw        | "lot withdraw 101"
+  withdraw_other  | "lot withdraw 102 C"
+  show            | "lot show 102"
+  list            | "lot list"
+}
+
+test "the last confirmation and any other command take turns" with scenarios {
+  with_last_to_confirm(() => {
+    other = each(RingCommand.all).arguments
+    last = RingCommand.confirm_last.arguments
+    (first, second) = each((last, other), (other, last))
+    check_concurrent(first, second, reads: show_members, busy: ["is busy"])
+  })
+}
+
+test "when all confirm at once, none is lost and nobody waits forever" with scenarios {
+  with_ring(() => {
+    confirmations = ["confirm 103 A", "confirm 102 C", "confirm 101 B"]
+    _ = simulate(only: [], () => tasks.map_index(3, i => run_all([confirmations[i]])))
+    expect spaces() == "BCADE"
+  })
+}
+
+test "whatever fails as a withdrawal races the last confirmation, neither is misled"
+    with scenarios {
+  with_last_to_confirm(() => {
+    (confirmed, withdrawn) =
+      simulate(() => tasks.all(() => swapring("confirm 103 A"), () => swapring("withdraw 101")))
+    power_loss()
+
+    outcome = spaces()
+    expect outcome is "ABCDE" | "BCADE"
+    if confirmed.exit_code == 0 or withdrawn.exit_code == 1 { expect outcome == "BCADE" }
+    if withdrawn.exit_code == 0 or confirmed.exit_code == 1 {
+      expect outcome == "ABCDE" and not is_in_ring("103")
+    }
   })
 }

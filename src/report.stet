@@ -1,28 +1,36 @@
 // What a resident reads at the terminal.
 import ./group { Group, Refusal, next_space }
-import ./resident { Name, Space }
+import ./resident { Name, Resident, Space }
 
 // Says where one member of the group stands.
 pub fn status(group: Group, unit: Name) -> Text {
-  member = group.members.first_where(each => each.unit == unit) else panic("it's the unit's group")
+  at = group.members.find_where(each => each.unit == unit) else panic("it's the unit's group")
+  member = group.members[at]
   var lines: List<Text> = ["{unit} has space {describe(member.space)}."]
   if member.needs_accessible { lines.push("Needs an accessible space.") }
-  lines.push(
-    if member.wishes.is_empty() { "No wishes." } else { "Wishes: {member.wishes.join(" ")}" }
-  )
-  if group.is_ring() {
-    lines.append(ring_lines(group))
-  } else if not member.wishes.is_empty() {
-    lines.push("No ring yet.")
+  if member.moved_from is some(old_space) {
+    lines.push("Moved from {old_space}: the ring is complete.")
+  } else if member.wishes.is_empty() {
+    lines.push("No wishes.")
+  } else {
+    lines.push("Wishes: {member.wishes.join(" ")}")
+    lines.append(if group.is_ring() { ring_lines(group.members, at) } else { ["No ring yet."] })
   }
 
   lines.join("\n")
 }
 
-fn ring_lines(ring: Group) -> List<Text> {
-  var lines: List<Text> = ["In a ring of {ring.members.size}:"]
-  for at, member in ring.members {
-    lines.push("  {member.unit}: {member.space.name} -> {describe(next_space(ring.members, at))}")
+fn ring_lines(members: [Resident], reader: Size) -> List<Text> {
+  var lines: List<Text> = ["In a ring of {members.size}:"]
+  for at, member in members {
+    answer = if member.has_confirmed { "confirmed" } else { "waiting" }
+    lines.push(
+      "  {member.unit}: {member.space.name} -> {describe(next_space(members, at))}, {answer}"
+    )
+  }
+
+  if not members[reader].has_confirmed {
+    lines.push("To agree: confirm {members[reader].unit} {next_space(members, reader).name}")
   }
 
   lines
@@ -36,5 +44,7 @@ pub fn refusal(reason: Refusal) -> Text {
   match reason {
     :own_space(space) => "{space} is your own space"
     :not_accessible(space) => "you need an accessible space, and {space} isn't one"
+    :not_offered(space) => "no ring offers you {space} now"
+    :too_late(space) => "too late: your ring is complete, and your space is now {space}"
   }
 }

@@ -22,7 +22,9 @@ pub data Resident {
   space: Space,
   needs_accessible: Bool,
   wishes: List<Name> = [],  // The spaces that they'd accept, in the order that they posted them.
-  ring: List<Name> = [],    // The units in the ring that holds them, if any, in the ring's order.
+  ring: List<Name> = [],  // The units in the ring that holds them, if any, in the ring's order.
+  has_confirmed: Bool = false,  // Whether they've agreed to their move in that ring.
+  moved_from: Name? = none,  // Their old space, from when a ring completes until they next post.
 }
 
 pub Resident is Json { is_saved = true }

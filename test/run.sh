@@ -14,3 +14,21 @@ END
 (umask 002 && "$PROGRAM" lot init roster.csv)
 [ -z "$(find lot ! -perm -g+w)" ]
 "$PROGRAM" lot list | diff roster.csv -
+
+"$PROGRAM" lot post 101동101호 B1-02
+"$PROGRAM" lot post 101동202호 B2-07
+"$PROGRAM" lot post 102동303호 B1-01 | grep -x 'In a ring of 3:'
+"$PROGRAM" lot confirm 101동101호 B1-02
+"$PROGRAM" lot confirm 101동202호 B2-07
+"$PROGRAM" lot list | diff roster.csv -
+"$PROGRAM" lot confirm 102동303호 B1-01
+"$PROGRAM" lot list > after.csv
+diff after.csv - <<END
+unit,space,accessible,needs_accessible
+101동101호,B1-02,no,no
+101동202호,B2-07,no,no
+102동303호,B1-01,no,no
+102동404호,B1-09,yes,yes
+END
+[ -z "$(ls -A lot/journal)" ]
+[ -z "$(find lot ! -perm -g+w)" ]
