@@ -3,7 +3,13 @@
 import ./resident { Name, Resident, Space }
 
 // What one resident can ask for.
-pub type Action = look | post(List<Space>) | withdraw(List<Name>) | withdraw_all | confirm(Name)
+pub type Action =
+  | look
+  | post(List<Space>)
+  | withdraw(List<Name>)
+  | withdraw_all
+  | confirm(Name)
+  | set_need(Bool)
 
 pub type Refusal =
   | own_space(Name)
@@ -62,6 +68,7 @@ pub fn Group.apply(edit self, actor: Size, action: Action) {
     :withdraw(spaces) => @withdraw(actor, spaces)
     :withdraw_all => @withdraw(actor, copy @members[actor].wishes)
     :confirm(space) => @confirm(actor, space)
+    :set_need(needs_accessible) => @set_need(actor, needs_accessible)
   }
 }
 
@@ -86,6 +93,14 @@ fn Group.withdraw(edit self, actor: Size, spaces: [Name]) {
   if @members[actor].moved_from is not none { fail Refusal.too_late(own) }
   if spaces.has(own) { fail Refusal.own_space(own) }
   @members[actor].wishes.retain(wish => not spaces.has(wish))
+  call_off_if_broken(edit @members)
+}
+
+// Wishes that the need rules out are kept, but no ring grants them.
+fn Group.set_need(edit self, actor: Size, needs_accessible: Bool) {
+  require actor < @members.size
+
+  @members[actor].needs_accessible = needs_accessible
   call_off_if_broken(edit @members)
 }
 

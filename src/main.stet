@@ -27,6 +27,7 @@ type Command =
   | search(unit: Name)                        // search for a ring again
   | confirm(unit: Name, space: Name)          // agree to move to the space that a ring offers
   | withdraw(unit: Name, spaces: List<Name>)  // take back these wishes, or all of them
+  | need(unit: Name, answer: roster.Answer)   // say if you need an accessible space: yes or no
   | show(unit: Name)                          // print a resident's space, wishes and ring
   | list                                      // print who has which space, as CSV
 
@@ -48,6 +49,7 @@ fn run(options: Options) {
     :search(unit) => search(open(options), unit)
     :confirm(unit, space) => act(open(options), unit, :confirm(space))
     :withdraw(unit, spaces) => withdraw(open(options), unit, spaces)
+    :need(unit, answer) => act(open(options), unit, :set_need(answer is :yes))
     :show(unit) => act(open(options), unit, :look)
     :list => io.write_stdout(roster.format(store.snapshot(open(options))))
   }

@@ -345,3 +345,40 @@ test "whatever fails as a withdrawal races the last confirmation, neither is mis
     }
   })
 }
+
+test "someone who needs an accessible space can swap it for another" with scenarios {
+  with_complex(() => {
+    run_all(["post 104 E", "post 105 D", "confirm 104 E", "confirm 105 D"])
+    expect spaces() == "ABCED"
+  })
+}
+
+// 105 has agreed to give up an accessible space for 101's.
+fn with_accessible_offer(scene: fn()) {
+  with_complex(() => {
+    run_all(["post 105 A", "post 101 E", "confirm 105 A"])
+    scene()
+  })
+}
+
+test "a new need calls off a ring that would take the accessible space" with scenarios {
+  with_accessible_offer(() => {
+    run_all(["need 101 yes"])
+    expect is_in_ring("101")
+
+    run_all(["need 105 yes", "search 101"])
+    expect swapring("confirm 101 E") == stopped(1, "no ring offers you E now")
+    expect swapring("list").stdout.ends_with("105,E,yes,yes\n")
+
+    run_all(["need 105 no", "search 101"])
+    expect is_in_ring("105")
+  })
+}
+
+test "a new need and the last confirmation take turns" with scenarios {
+  with_accessible_offer(() => {
+    (need, confirm) = ("lot need 105 yes", "lot confirm 101 E")
+    (first, second) = each((need, confirm), (confirm, need))
+    check_concurrent(first, second, reads: ["lot list"], busy: ["is busy"])
+  })
+}

@@ -2,7 +2,7 @@
 import csv
 import ./resident { Name, Resident, Space }
 
-type Answer = yes | no
+pub type Answer = yes | no
 
 data Row { unit: Name, space: Name, accessible: Answer, needs_accessible: Answer }
 Row is csv.Csv
