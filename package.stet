@@ -4,3 +4,6 @@ stet 55 sha384:26ddffcae810c9e652173bd82c143449b901fbec22662ef3d37be99e9c436ea6b
 limits src/main.stet
   may read args
   may edit $1
+  // A record only changes through the store, which has to prove that the change is fair.
+  only src/store may use src/journal.commit
+  only src/journal may use src/folder.SharedFolder.save_entry, src/folder.SharedFolder.save_record

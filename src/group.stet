@@ -1,5 +1,6 @@
 // The rules for changing records. They use no files: a Group is the records that one command has
 // locked.
+import ./promises { is_fair, nobody_moves, whole_ring_moves }
 import ./resident { Name, Resident, Space }
 
 // What one resident can ask for.
@@ -20,9 +21,12 @@ pub type Refusal =
 // Either residents who are in no ring, or all the members of one, in its order. In a ring, each
 // member is to get the next one's space, and the last is to get the first's.
 pub type Group { pub readonly members: List<Resident> }
+  claim are_free(@members) or are_ring(@members)
 
 // Returns none if the records contradict each other.
 pub fn Group.of(take members: List<Resident>) -> Group? {
+  claim if result is some(group) { group.members == old members }
+
   if are_free(members) or are_ring(members) { Group { members } } else { none }
 }
 
@@ -50,8 +54,25 @@ pub fn next_space(members: [Resident], at: Size) -> read Space {
 
 pub fn Group.is_ring(self) -> Bool { not are_free(@members) }
 
+spec fn Group.offers(self, at: Int, space: Name) -> Bool {
+  0 <= at < @members.size
+    and @members[at].ring.size > 0
+    and @members[(at + 1) % @members.size].space.name == space
+}
+
 // Holds the members in a ring, unless they're held already or can't trade. Returns whether it did.
 pub fn Group.offer(edit self) -> Bool {
+  claim is_fair(old @members, @members) and nobody_moves(old @members, @members)
+
+  // A new ring starts with no confirmations, and takes nobody from another ring.
+  claim if result {
+    every member in @members { not member.has_confirmed }
+  }
+
+  claim if result {
+    every member in old @members { member.ring.is_empty() }
+  }
+
   if not are_free(@members) or not can_trade(@members) { return false }
   ring = @members.map(member => member.unit)
   @members = @members.map(member => Resident { ..member, ring })
@@ -61,6 +82,39 @@ pub fn Group.offer(edit self) -> Bool {
 // Carries out the action for the member at that position.
 pub fn Group.apply(edit self, actor: Size, action: Action) {
   require actor < @members.size
+  claim is_fair(old @members, @members)
+  claim if fails { @members == old @members }
+
+  // People move exactly when the last member confirms the space that their ring offers them.
+  spec agrees = action is :confirm(space) and (old self).offers(actor, space)
+  spec is_last = every i in 0..(old @members).size { i == actor or (old @members)[i].has_confirmed }
+  claim if agrees and is_last {
+    succeeds
+      and whole_ring_moves(old @members, @members)
+      and every i in 0..@members.size { (old self).offers(i, @members[i].space.name) }
+  } else {
+    nobody_moves(old @members, @members)
+  }
+
+  // Nobody is taken to have confirmed unless they did, in the ring that they're in.
+  claim every i in 0..@members.size {
+    if @members[i].has_confirmed {
+      @members[i].ring == (old @members)[i].ring
+        and ((old @members)[i].has_confirmed or (i == actor and agrees))
+    }
+  }
+
+  // Only its owner's post adds a wish, and a withdrawal that isn't refused removes it.
+  claim every i in 0..@members.size, wish in @members[i].wishes {
+    (old @members)[i].wishes.has(wish)
+      or (i == actor and action is :post(spaces) and spaces.any(space => space.name == wish))
+  }
+
+  claim if succeeds and action is :withdraw(spaces) {
+    every space in spaces { not @members[actor].wishes.has(space) }
+  }
+
+  claim if succeeds and action is :withdraw_all { @members[actor].wishes.is_empty() }
 
   match action {
     :look => {}
@@ -108,18 +162,32 @@ fn Group.set_need(edit self, actor: Size, needs_accessible: Bool) {
 // has replaced the one that the member saw.
 fn Group.confirm(edit self, actor: Size, space: Name) {
   require actor < @members.size
+  claim is_fair(old @members, @members)
 
   // Repeating a confirmation is harmless, even once the ring has completed.
   if @members[actor].moved_from is not none and @members[actor].space.name == space { return }
   if not @is_ring() or next_space(@members, actor).name != space { fail Refusal.not_offered(space) }
 
+  spec was = @members
   @members[actor].has_confirmed = true
+  prove @members.map(each => each.space) == was.map(each => each.space)
+  prove @members.map(each => each.unit) == was.map(each => each.unit)
   if @members.all(member => member.has_confirmed) { @members = completed(@members) }
 }
 
 // Gives each member the next one's space. Their wishes are spent.
 fn completed(members: [Resident]) -> List<Resident> {
-  List.filled_by(members.size, at => Resident {
+  claim is_permutation(members.map(each => each.space), result.map(each => each.space))
+  claim result.size == members.size and every i in 0..members.size {
+    result[i].unit == members[i].unit
+      and result[i].space == next_space(members, i)
+      and result[i].needs_accessible == members[i].needs_accessible
+      and result[i].wishes.is_empty()
+      and result[i].ring.is_empty()
+      and not result[i].has_confirmed
+  }
+
+  moved = List.filled_by(members.size, at => Resident {
     ..members[at],
     space: next_space(members, at),
     wishes: [],
@@ -127,6 +195,27 @@ fn completed(members: [Resident]) -> List<Resident> {
     has_confirmed: false,
     moved_from: members[at].space.name,
   })
+
+  proof rotation_is_permutation(members.map(each => each.space), moved.map(each => each.space))
+  moved
+}
+
+proof fn rotation_is_permutation(before: [Space], after: [Space]) {
+  require after.size == before.size
+  require every i in 0..before.size {
+    after[i] == before[if i + 1 == before.size { 0 } else { i + 1 }]
+  }
+
+  claim is_permutation(before, after)
+
+  if before.size > 0 {
+    prove after == before[1..] + before[..1]
+    prove before == before[..1] + before[1..]
+    prove every space in before + after { before.count_of(space) == after.count_of(space) } by {
+      count_of_concat(before[1..], before[..1], space)
+      count_of_concat(before[..1], before[1..], space)
+    }
+  }
 }
 
 // Frees all of a ring's members if one of them no longer wants their part. They keep their wishes.

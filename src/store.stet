@@ -3,6 +3,7 @@
 import ./folder { Damaged, Entry, SharedFolder }
 import ./group { Action, Group }
 import ./journal
+import ./promises { is_fair }
 import ./resident { Name, Resident }
 import ./search
 
@@ -59,6 +60,8 @@ fn try_offer(shared: SharedFolder, ring: [Name]) -> Bool {
 }
 
 fn save_changes(shared: SharedFolder, was: [Resident], now: Group) {
+  proved require is_fair(was, now.members)
+
   records = now.members.filter(member => not was.has(member))
   if not records.is_empty() { journal.commit(shared, Entry { records }) }
 }

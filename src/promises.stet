@@ -1,0 +1,30 @@
+// What residents are promised about a change to their records, worded from SPEC.md. Only claims use
+// these. They call none of the program's own rules, so that a slip there can't be in both.
+import ./resident { Resident }
+
+pub spec fn is_fair(was: [Resident], now: [Resident]) -> Bool {
+  now.size == was.size
+    and (every i in 0..was.size { is_fair_to(was[i], now[i]) })
+    and (nobody_moves(was, now) or whole_ring_moves(was, now))
+    // No space is lost, made up or given to two people.
+    and is_permutation(was.map(each => each.space), now.map(each => each.space))
+}
+
+pub spec fn is_fair_to(was: Resident, now: Resident) -> Bool {
+  now.unit == was.unit
+    and (now.space == was.space or was.wishes.has(now.space.name))
+    and (if (was.needs_accessible or now.needs_accessible) and was.space.is_accessible {
+      now.space.is_accessible
+    })
+}
+
+pub spec fn nobody_moves(was: [Resident], now: [Resident]) -> Bool {
+  now.size == was.size and every i in 0..was.size { now[i].space == was[i].space }
+}
+
+// These are all the members of one ring, and each of them moves.
+pub spec fn whole_ring_moves(was: [Resident], now: [Resident]) -> Bool {
+  now.size == was.size and every i in 0..was.size {
+    was[i].ring == was.map(each => each.unit) and now[i].space != was[i].space
+  }
+}
