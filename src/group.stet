@@ -208,14 +208,7 @@ proof fn rotation_is_permutation(before: [Space], after: [Space]) {
 
   claim is_permutation(before, after)
 
-  if before.size > 0 {
-    prove after == before[1..] + before[..1]
-    prove before == before[..1] + before[1..]
-    prove every space in before + after { before.count_of(space) == after.count_of(space) } by {
-      count_of_concat(before[1..], before[..1], space)
-      count_of_concat(before[..1], before[1..], space)
-    }
-  }
+  if before.size > 0 { prove after == before[1..] + before[..1] }
 }
 
 // Frees all of a ring's members if one of them no longer wants their part. They keep their wishes.

@@ -44,7 +44,6 @@ fn first_repeat(names: [Name]) -> Name? {
   var seen = Set<Text>()
   for at, name in names {
     invariant every i in 0..at { seen.has(names[i].lower_ascii()) }
-    invariant every i in 0..at, j in 0..i { names[i] != names[j] }
 
     if seen.has(name.lower_ascii()) { return name }
     seen.add(name.lower_ascii())
