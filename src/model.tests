@@ -1,0 +1,149 @@
+// Runs long random histories through the real main, and through a plain model that has no files,
+// locks or groups. Unit n is called Un and starts with space Sn.
+import random
+import server/scenarios { run_command }
+import ./main as swapring
+
+const unit_count = 6
+const accessible_count = 3  // The first spaces are the accessible ones.
+
+data Person {
+  space: Int,
+  needs_access: Bool = false,
+  wishes: List<Int> = [],
+  has_confirmed: Bool = false,
+  has_moved: Bool = false,
+}
+
+data Model { people: List<Person>, rings: List<List<Int>> = [] }
+
+fn Model.would_strand(self, who: Int, space: Int) -> Bool {
+  @people[who].needs_access and @people[who].space < accessible_count <= space
+}
+
+fn Model.offered(self, who: Int) -> Int? {
+  ring = try @rings.first_where(each => each.has(who))
+  @people[ring[((try ring.find(who)) + 1) % ring.size]].space
+}
+
+// Tries every way to extend the path to a ring of that size, with the earliest wishes first.
+fn Model.close(self, path: [Int], size: Int) -> List<Int>? {
+  last = path[path.size - 1]
+  for wish in @people[last].wishes {
+    holder = @people.find_where(person => person.space == wish) else panic("no space is vacant")
+    if @would_strand(last, wish) or @offered(holder) is not none { continue }
+    if path.size == size and holder == path[0] { return copy path }
+    if path.size < size and not path.has(holder) and @close(path + [holder], size) is some(ring) {
+      return ring
+    }
+  }
+
+  none
+}
+
+fn Model.search(edit self, who: Int) {
+  for size in 2..=5 {
+    if @close([who], size) is some(ring) { return @rings.push(ring) }
+  }
+}
+
+fn Model.end_ring(edit self, who: Int) {
+  ring = @rings.remove(@rings.find_where(each => each.has(who)) else panic("they're in a ring"))
+  for member in ring { @people[member].has_confirmed = false }
+}
+
+// This and the next two return whether the command is accepted.
+fn Model.post(edit self, who: Int, space: Int) -> Bool {
+  if space == @people[who].space or @would_strand(who, space) { return false }
+  @people[who].wishes.push_unique(space)
+  @people[who].has_moved = false
+  @search(who)
+  true
+}
+
+fn Model.withdraw(edit self, who: Int, space: Int?) -> Bool {
+  if @people[who].has_moved or space == @people[who].space { return false }
+  @people[who].wishes.retain(wish => space is some(named) and wish != named)
+  if @offered(who) is some(offer) and not @people[who].wishes.has(offer) { @end_ring(who) }
+  true
+}
+
+fn Model.confirm(edit self, who: Int, space: Int) -> Bool {
+  if @offered(who) != space {
+    return @people[who].has_moved and @people[who].space == space
+  }
+
+  @people[who].has_confirmed = true
+  before = copy self
+  ring = before.rings.first_where(each => each.has(who)) else panic("they're in a ring")
+  if ring.all(member => before.people[member].has_confirmed) {
+    @end_ring(who)
+    for member in ring {
+      new_space = before.offered(member) else panic("they're in a ring")
+      @people[member] = Person { ..@people[member], space: new_space, wishes: [], has_moved: true }
+    }
+  }
+
+  true
+}
+
+fn Model.set_need(edit self, who: Int, needs_access: Bool) {
+  @people[who].needs_access = needs_access
+  if @offered(who) is some(offer) and @would_strand(who, offer) { @end_ring(who) }
+}
+
+fn yes_no(is_so: Bool) -> Str {
+  if is_so { "yes" } else { "no" }
+}
+
+fn Model.roster(self) -> Text {
+  var text = "unit,space,accessible,needs_accessible\n"
+  for who, person in @people {
+    is_accessible = person.space < accessible_count
+    text.add("U{who},S{person.space},{yes_no(is_accessible)},{yes_no(person.needs_access)}\n")
+  }
+
+  text
+}
+
+// Takes one step in the model. Returns its command, and whether that's accepted.
+fn Model.step(edit self, edit rng: random.Rng) -> (Text, Bool) {
+  who = rng.below(unit_count)
+  space = rng.below(unit_count)
+  offer = @offered(who) else space
+  match rng.below(16) {
+    0 => ("withdraw U{who}", @withdraw(who, none))
+    1 => ("withdraw U{who} S{space}", @withdraw(who, space))
+    2 => ("confirm U{who} S{space}", @confirm(who, space))
+    3 => {
+      @search(who)
+      ("search U{who}", true)
+    }
+    4 | 5 => {
+      @set_need(who, not @people[who].needs_access)
+      ("need U{who} {yes_no(@people[who].needs_access)}", true)
+    }
+    _ if @offered(who) is not none and rng.below(4) > 0 =>
+      ("confirm U{who} S{offer}", @confirm(who, offer))
+    else => ("post U{who} S{space}", @post(who, space))
+  }
+}
+
+test "the program agrees with the model" with scenarios {
+  var rng = random.new(u64(each(0..12)))
+  var model = Model { people: List.filled_by(unit_count, space => Person { space }) }
+  first_roster = model.roster()
+  scenarios.run(swapring.main, autostart: false, files: [("roster.csv", first_roster)], () => {
+    expect run_command("lot init roster.csv").exit_code == 0
+    var moves = 0
+    for _ in 0..150 {
+      spaces_before = model.people.map(person => person.space)
+      (command, is_accepted) = model.step(edit rng)
+      expect run_command("lot {command}").exit_code == if is_accepted { 0 } else { 1 }
+      expect run_command("lot list").stdout == model.roster()
+      if model.people.map(person => person.space) != spaces_before { moves += 1 }
+    }
+
+    expect moves > 0  // Otherwise this history would show little.
+  })
+}
