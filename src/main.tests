@@ -382,3 +382,30 @@ test "a new need and the last confirmation take turns" with scenarios {
     check_concurrent(first, second, reads: ["lot list"], busy: ["is busy"])
   })
 }
+
+test "a wish that's withdrawn during a search isn't left in a ring" with scenarios {
+  with_complex(() => {
+    run_all(["post 101 B"])
+    simulate(
+      only: [],
+      () => tasks.all(() => run_all(["post 102 A"]), () => run_all(["withdraw 101"])),
+    )
+    expect not is_in_ring("101") and not is_in_ring("102")
+  })
+}
+
+test "an interrupted change never comes back to undo a later one" with scenarios {
+  with_last_to_confirm(() => {
+    posted = simulate(() => {
+      _ = swapring("confirm 103 A")
+      swapring("post 102 E")
+    })
+
+    power_loss()
+    if posted.stdout.starts_with("Posted.") {
+      expect swapring("show 102").stdout.lines().any(line => line is "Wishes: E" | "Wishes: C E")
+    }
+
+    expect spaces() is "ABCDE" | "BCADE"
+  })
+}

@@ -1,0 +1,28 @@
+#!/bin/sh
+# Runs each command on 15,000 units, which is more than Korea's largest complex has. Few files may
+# be open, since a terminal has a limit too.
+set -e
+ulimit -n 64
+
+awk 'BEGIN {
+  print "unit,space,accessible,needs_accessible"
+  for (n = 1; n <= 15000; n++) print "U" n ",S" n ",no,no"
+}' > roster.csv
+"$PROGRAM" lot init roster.csv
+
+# One resident would take any space at all, and then a ring of five forms.
+"$PROGRAM" lot post U1 $(seq -f 'S%g' 2 15000) > out
+"$PROGRAM" lot post U15000 S7000
+"$PROGRAM" lot post U7000 S20
+"$PROGRAM" lot post U20 S9000
+"$PROGRAM" lot withdraw U1 $(seq -f 'S%g' 2 14999) > out
+"$PROGRAM" lot post U9000 S1 | grep -x 'In a ring of 5:'
+"$PROGRAM" lot need U20 yes
+"$PROGRAM" lot search U20
+for answer in 'U1 S15000' 'U15000 S7000' 'U7000 S20' 'U20 S9000' 'U9000 S1'; do
+  "$PROGRAM" lot confirm $answer
+done
+
+"$PROGRAM" lot show U1 | grep -x 'U1 has space S15000.'
+"$PROGRAM" lot list > after.csv
+[ "$(grep -cvxFf roster.csv after.csv)" = 5 ]
