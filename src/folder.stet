@@ -28,7 +28,7 @@ pub type Unknown = unit(Name) | space(Name)
 // link.
 pub type SharedFolder { files: io.Folder, pub readonly complex: Complex, lock_wait: Duration }
 
-// Makes the folder, which appears whole or not at all. It never replaces one that has files in it.
+// Makes the folder, which appears whole or not at all. It fails if the name is taken.
 pub fn create(path: Path, residents: [Resident]) {
   complex = Complex {
     units: residents.map(each => each.unit),
@@ -92,7 +92,8 @@ pub fn SharedFolder.save_record(self, record: Resident) {
 pub fn SharedFolder.read_entries(self) -> List<Entry> {
   var entries = List<Entry>()
   for name in @files.list_names("journal") {
-    if file_trees.is_unfinished(name) { continue }
+    // Saves that are under way have hidden names, and network disks leave such files too.
+    if name.starts_with(".") { continue }
     file = "journal/{name}"
     entry = read_json<Entry>(@files, file) catch io.Error { reason: :missing, .. } { continue }
     if entry_file(entry) != file { fail Damaged { reason: "{file} is another unit's entry" } }

@@ -147,6 +147,16 @@ test "the next command to need one of its records finishes a half-done change" w
   })
 }
 
+test "hidden files in the journal are ignored, but a damaged entry is reported" with scenarios {
+  with_complex(() => {
+    write_file("lot/journal/.nfs000001", "left by the file server")
+    expect swapring("post 101 B").exit_code == 0
+
+    write_file("lot/journal/102.json", "")
+    expect swapring("post 101 C").stderr.contains("the folder is damaged: journal/102.json")
+  })
+}
+
 test "two commands can come upon the same half-done change" with scenarios {
   with_complex(() => {
     leave_half_a_swap()
