@@ -64,6 +64,11 @@ spec fn Group.offers(self, at: Int, space: Name) -> Bool {
 pub fn Group.offer(edit self) -> Bool {
   claim is_fair(old @members, @members) and nobody_moves(old @members, @members)
 
+  claim every i in 0..@members.size {
+    @members[i].wishes == (old @members)[i].wishes
+      and @members[i].needs_accessible == (old @members)[i].needs_accessible
+  }
+
   // A new ring starts with no confirmations, and takes nobody from another ring.
   claim if result {
     every member in @members { not member.has_confirmed }
@@ -102,6 +107,16 @@ pub fn Group.apply(edit self, actor: Size, action: Action) {
       @members[i].ring == (old @members)[i].ring
         and ((old @members)[i].has_confirmed or (i == actor and agrees))
     }
+  }
+
+  // A need for an accessible space is whatever its owner last said.
+  claim every i in 0..@members.size {
+    @members[i].needs_accessible
+      == if i == actor and action is :set_need(need) {
+        need
+      } else {
+        (old @members)[i].needs_accessible
+      }
   }
 
   // Only its owner's post adds a wish, and a withdrawal that isn't refused removes it.
