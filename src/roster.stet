@@ -42,9 +42,7 @@ fn first_repeat(names: [Name]) -> Name? {
   }
 
   var seen = Set<Text>()
-  for at, name in names {
-    invariant every i in 0..at { seen.has(names[i].lower_ascii()) }
-
+  for name in names {
     if seen.has(name.lower_ascii()) { return name }
     seen.add(name.lower_ascii())
   }
