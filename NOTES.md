@@ -21,3 +21,24 @@
 5. If I'm told that my withdrawal worked, I don't move. If the ring completed first, I'm told so.
 6. If I need an accessible space and have one, I'm never left without one.
 7. Terminals never wait for each other forever, and a dead one holds nobody up.
+
+## Other rules
+- A resident is in one ring at a time, and stays in it even if a shorter one becomes possible.
+- Of equally short rings, the one with the searcher's earliest wish is offered.
+- A wish is for a space, whoever has it by then.
+- A post is refused whole if it names the resident's own space, an unknown one, or one that would
+  leave them without the accessible space that they need.
+- Someone who needs an accessible space but doesn't have one may move to any space that they post.
+- A member can withdraw even after confirming, until the last member confirms.
+- When a ring is called off, its confirmations are dropped and its other wishes stay. No new ring is
+  sought for its members until they, or others who could share one with them, post or search.
+- A new need calls off a ring that would take the resident's accessible space. The wishes that it
+  rules out stay listed, and count again if the need ends.
+- A completed ring clears its members' wishes. Until they post again, their withdrawals are refused
+  as too late, and repeating their confirmation is harmless.
+- Withdrawing a space that isn't wished for does nothing, but naming one's own space or an unknown
+  one is refused.
+- A name is 1 to 100 bytes of Hangul syllables, Latin letters, digits and inner hyphens. It has to be
+  typed as the roster has it, and no two units or spaces there may differ only in case.
+- A damaged record stops the commands that read it, which include every search and list. A damaged
+  journal entry stops them all.

@@ -1,4 +1,109 @@
 # swapring
 
 Finds rings of residents who want each other's parking spaces, and completes each exchange as a
-whole. `swapring --help` lists the commands.
+whole. There's no server: each lobby terminal runs the command on one shared folder.
+
+## Try it
+
+Build it with `stet build`, and put `tmp/main` on your PATH as `swapring`.
+
+```sh
+cat > roster.csv <<END
+unit,space,accessible,needs_accessible
+101동101호,B1-01,no,no
+101동202호,B1-02,no,no
+102동303호,B2-07,no,no
+102동404호,B1-09,yes,yes
+END
+swapring lot init roster.csv
+swapring lot post 101동101호 B1-02
+swapring lot post 101동202호 B2-07
+swapring lot post 102동303호 B1-01
+```
+
+The third post closes a ring:
+
+```text
+Posted.
+102동303호 has space B2-07.
+Wishes: B1-01
+In a ring of 3:
+  102동303호: B2-07 -> B1-01, waiting
+  101동101호: B1-01 -> B1-02, waiting
+  101동202호: B1-02 -> B2-07, waiting
+To agree: confirm 102동303호 B1-01
+```
+
+Each member confirms, at any terminal and any time. The last confirmation moves all three.
+
+```sh
+swapring lot confirm 102동303호 B1-01
+swapring lot confirm 101동101호 B1-02
+swapring lot confirm 101동202호 B2-07
+swapring lot list
+```
+
+## Commands
+
+| `swapring FOLDER …` | What it does |
+|-|-|
+| `init ROSTER` | Makes FOLDER, which mustn't exist yet, from a CSV file in UTF-8 |
+| `post UNIT SPACE...` | Adds spaces that the resident would accept, and then searches |
+| `search UNIT` | Looks for the shortest ring of two to five that has the resident, and offers it |
+| `confirm UNIT SPACE` | Agrees to move to the space that the ring offers |
+| `withdraw UNIT [SPACE...]` | Takes back those wishes, or all. Withdrawing the offered space calls the ring off |
+| `need UNIT yes`, `need UNIT no` | Says whether the resident needs an accessible space |
+| `show UNIT` | Prints the resident's space, wishes and ring |
+| `list` | Prints who has which space, in the roster's format |
+
+| Exit code | Meaning |
+|-|-|
+| 0 | Done, and on the disk |
+| 1 | Refused, as when a withdrawal comes after the last confirmation |
+| 2 | The command line or the roster is wrong |
+| 3 | The folder couldn't be read or written. A change happened whole or not at all, and `show` says which |
+| 4 | Another terminal held the records for all of `--wait`, which is 10s by default. Try again |
+
+Once `post` has printed `Posted.`, the wishes are saved, even if its search then fails.
+
+## Sharing the folder
+
+Everyone who can write to the folder is trusted. If the terminals use different accounts, put them
+in one group, make the folder inside a setgid folder of that group, and run every command with
+`umask 007`. It has only been tested on a local disk. A network disk has to honor `fcntl` locks,
+rename atomically, and show each terminal the others' changes at once.
+
+Each resident has a record of their own. A command locks just the records that it needs, in the
+roster's order (src/locks.stet), and writes them through a journal (src/journal.stet). If a terminal
+dies halfway, the next command that needs one of those records finishes the change. With 15,000
+units, a search or a list takes about 0.1 s, and a confirmation under 10 ms.
+
+## What's proved, and what's tested
+
+Proved, for every roster that's accepted:
+- No unit or space is in it twice.
+
+Proved, for every change that's worked out from the records that a command has read:
+- Its residents have the same spaces between them afterward, one each.
+- Each keeps their own space or gets one that they wished for. Only their own post adds a wish, and
+  a withdrawal that isn't refused removes it.
+- Either nobody moves, or every member of one ring moves to the space that it offered them. That
+  happens exactly when the last member confirms, and nobody counts as having confirmed unless they
+  did so in that ring.
+- Nobody who needs an accessible space, and has one, is left without one. Only they can change that
+  need.
+
+Also proved: a set of locks is taken in rising order, no record is written before its journal entry
+is saved, and the entry isn't removed if writing a record failed.
+
+Only tested:
+- That those changes reach the files whole, and that a command holds the right locks and reads
+  current records. So the rules above are only tested under races, kills, power cuts and failing
+  disks. The tests simulate all of those, and also race and kill real processes.
+- That terminals never wait for each other forever.
+- That the search finds the shortest ring, against a search of every ring.
+- Reading the command line and printing the answers. Random histories of commands are compared with
+  a plain model.
+
+Checked at run time: that each file can be read as what it should be, and that the records of a
+ring agree. Edits by hand that keep to both aren't noticed.
