@@ -9,6 +9,7 @@ import io
 import json { Json }
 import system
 import ./locks { Locks }
+import ./promises { have_own_spaces }
 import ./resident { Name, Resident, Space }
 
 pub data Complex { units: List<Name>, spaces: List<Space> }
@@ -23,6 +24,30 @@ pub data Damaged { reason: Text }
 
 // The complex has no unit or space of this name.
 pub type Unknown = unit(Name) | space(Name)
+
+// Records can each be valid and still not fit together, as when one is restored from a backup.
+pub fn Complex.find_damage(self, records: [Resident]) -> Damaged? {
+  claim (result is none) == have_own_spaces(records, @spaces)
+
+  known = Set.of(@spaces)
+  var holders = Map<Name, Size>()
+  for at, record in records {
+    invariant every name, holder in holders { holder < at and records[holder].space.name == name }
+
+    (unit, space) = (record.unit, record.space.name)
+    if not known.has(record.space) {
+      return Damaged { reason: "{unit}'s space {space} doesn't match complex.json" }
+    }
+
+    if holders.get(space) is some(other) {
+      return Damaged { reason: "{records[other].unit} and {unit} both have space {space}" }
+    }
+
+    holders[space] = at
+  }
+
+  none
+}
 
 // Other people can write to the folder, so it's reached through an io.Folder, which follows no
 // link.
@@ -72,6 +97,8 @@ pub fn SharedFolder.lock_all(self) -> Locks { locks.lock_all(@lock_file(), @lock
 fn SharedFolder.lock_file(self) -> io.File { @files.open_to_write("locks", create: false) }
 
 pub fn SharedFolder.read_record(self, unit: Name) -> Resident {
+  claim if succeeds { result.unit == unit }
+
   record = read_json<Resident>(@files, record_file(unit))
   if record.unit != unit {
     fail Damaged { reason: "{record_file(unit)} is another unit's record" }
@@ -81,6 +108,8 @@ pub fn SharedFolder.read_record(self, unit: Name) -> Resident {
 }
 
 pub fn SharedFolder.read_records(self, units: [Name]) -> List<Resident> {
+  claim if succeeds { result.map(record => record.unit) == units }
+
   units.map(unit => @read_record(unit))
 }
 

@@ -419,3 +419,48 @@ test "an interrupted change never comes back to undo a later one" with scenarios
     expect spaces() is "ABCDE" | "BCADE"
   })
 }
+
+fn damaged(reason: Str) -> CommandResult { stopped(3, "the folder is damaged: {reason}") }
+
+fn alter_record(unit: Str, from: Str, to: Str) {
+  saved = read_file("lot/residents/{unit}.json") else ""
+  expect saved.contains(from)
+  write_file("lot/residents/{unit}.json", saved.replace(from, to))
+}
+
+test "a restored record that shares a space is reported, and no ring trades it" with scenarios {
+  with_complex(() => {
+    backup = read_file("lot/residents/101.json") else ""
+    run_all(["post 101 B", "post 102 A", "confirm 101 B", "confirm 102 A", "post 102 C"])
+    current = read_file("lot/residents/101.json") else ""
+    write_file("lot/residents/101.json", backup)
+
+    reported = damaged("101 and 102 both have space A")
+    expect swapring("list") == reported
+    expect swapring("post 103 A E") == CommandResult { ..reported, stdout: "Posted.\n" }
+    expect swapring("search 102") == reported
+    expect swapring("withdraw 103 E") == printed("103 has space C.\nWishes: A\nNo ring yet.")
+
+    write_file("lot/residents/101.json", current)
+    run_all(["search 102", "confirm 102 C", "confirm 103 A"])
+    expect spaces() == "BCADE"
+  })
+}
+
+test "a space that isn't as the roster had it is reported" with scenarios {
+  with_complex(() => {
+    (from, to, space) =
+      each((`"D"`, `"Z"`, "Z"), (`"is_accessible":true`, `"is_accessible":false`, "D"))
+    alter_record("104", from, to)
+    expect swapring(each("list", "search 101"))
+      == damaged("104's space {space} doesn't match complex.json")
+  })
+}
+
+test "a ring that completes during a search isn't taken for damage" with scenarios {
+  with_last_to_confirm(() => {
+    (searching, confirming) = ("lot search 105", "lot confirm 103 A")
+    (first, second) = each((searching, confirming), (confirming, searching))
+    check_concurrent(first, second, reads: ["lot list"], busy: ["is busy"])
+  })
+}

@@ -1,6 +1,14 @@
-// What residents are promised about a change to their records, worded from SPEC.md. Only claims use
-// these. They call none of the program's own rules, so that a slip there can't be in both.
-import ./resident { Resident }
+// What residents are promised about their records, worded from SPEC.md. Only claims use these.
+// They call none of the program's own rules, so that a slip there can't be in both.
+import ./resident { Resident, Space }
+
+// Each resident has one of these spaces, and no two have the same one.
+pub spec fn have_own_spaces(residents: [Resident], spaces: [Space]) -> Bool {
+  (every resident in residents { spaces.has(resident.space) })
+    and every i in 0..residents.size, j in 0..i {
+      residents[i].space.name != residents[j].space.name
+    }
+}
 
 pub spec fn is_fair(was: [Resident], now: [Resident]) -> Bool {
   now.size == was.size

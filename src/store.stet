@@ -3,7 +3,7 @@
 import ./folder { Damaged, Entry, SharedFolder }
 import ./group { Action, Group }
 import ./journal
-import ./promises { is_fair }
+import ./promises { have_own_spaces, is_fair }
 import ./resident { Name, Resident }
 import ./search
 
@@ -38,16 +38,24 @@ pub fn offer_ring(shared: SharedFolder, unit: Name) {
   }
 }
 
-// This takes no locks, so that a search holds nobody up. So what it returns may be out of date.
+// What this returns may be out of date.
 fn free_residents(shared: SharedFolder) -> List<Resident> {
+  var records = peek_records(shared)
+
+  // A ring that completes during the reading looks like damage, and only locks can tell them apart.
+  if shared.complex.find_damage(records) is not none { records = snapshot(shared) }
+  records.retain(record => record.ring.is_empty())
+  records
+}
+
+// This takes no locks, so that a search holds nobody up.
+fn peek_records(shared: SharedFolder) -> List<Resident> {
   var unwritten = Map<Name, Resident>()
   for entry in shared.read_entries() {
     for record in entry.records { unwritten[record.unit] = record }
   }
 
-  shared.complex.units
-    .map(unit => unwritten.get(unit) else shared.read_record(unit))
-    .filter(record => record.ring.is_empty())
+  shared.complex.units.map(unit => unwritten.get(unit) else shared.read_record(unit))
 }
 
 fn try_offer(shared: SharedFolder, ring: [Name]) -> Bool {
@@ -68,6 +76,11 @@ fn save_changes(shared: SharedFolder, was: [Resident], now: Group) {
 
 // Returns every record, as they all were at one moment.
 pub fn snapshot(shared: SharedFolder) -> List<Resident> {
+  claim if succeeds { result.map(record => record.unit) == shared.complex.units }
+  claim if succeeds { have_own_spaces(result, shared.complex.spaces) }
+
   _locks = journal.lock_all_settled(shared)
-  shared.read_records(shared.complex.units)
+  records = shared.read_records(shared.complex.units)
+  if shared.complex.find_damage(records) is some(damage) { fail damage }
+  records
 }
