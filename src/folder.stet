@@ -98,10 +98,16 @@ fn SharedFolder.lock_file(self) -> io.File { @files.open_to_write("locks", creat
 
 pub fn SharedFolder.read_record(self, unit: Name) -> Resident {
   claim if succeeds { result.unit == unit }
+  claim if succeeds and result.has_confirmed { result.ring.size > 0 }
 
   record = read_json<Resident>(@files, record_file(unit))
   if record.unit != unit {
     fail Damaged { reason: "{record_file(unit)} is another unit's record" }
+  }
+
+  // A search would keep finding this resident free, and keep failing to offer them a ring.
+  if record.has_confirmed and record.ring.is_empty() {
+    fail Damaged { reason: "{unit} has confirmed, but is in no ring" }
   }
 
   record
@@ -126,6 +132,10 @@ pub fn SharedFolder.read_entries(self) -> List<Entry> {
     file = "journal/{name}"
     entry = read_json<Entry>(@files, file) catch io.Error { reason: :missing, .. } { continue }
     if entry_file(entry) != file { fail Damaged { reason: "{file} is another unit's entry" } }
+    if not entry.records.all(record => @complex.units.has(record.unit)) {
+      fail Damaged { reason: "{file} has an unknown unit" }
+    }
+
     entries.push(entry)
   }
 

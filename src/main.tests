@@ -464,3 +464,31 @@ test "a ring that completes during a search isn't taken for damage" with scenari
     check_concurrent(first, second, reads: ["lot list"], busy: ["is busy"])
   })
 }
+
+test "a confirmation with no ring is reported, and doesn't keep a search going" with scenarios {
+  with_complex(() => {
+    run_all(["post 101 B"])
+    alter_record("101", `"has_confirmed":false`, `"has_confirmed":true`)
+    expect swapring("post 102 A")
+      == CommandResult { ..damaged("101 has confirmed, but is in no ring"), stdout: "Posted.\n" }
+  })
+}
+
+test "a record that's missing from its own ring is reported" with scenarios {
+  with_ring(() => {
+    alter_record("101", `["101",`, "[")
+    expect swapring("confirm 101 B") == damaged("101 isn't in its own ring")
+  })
+}
+
+test "an entry with the wrong name or an unknown unit is reported, and not written" with scenarios {
+  with_complex(() => {
+    (unit, name, problem) =
+      each(("101", "102", "is another unit's entry"), ("999", "999", "has an unknown unit"))
+    record = read_file("lot/residents/{unit}.json")
+    changed = (read_file("lot/residents/103.json") else "").replace("103", unit)
+    write_file("lot/journal/{name}.json", "\{\"records\":[{changed}]}")
+    expect swapring(each("list", "show 101")) == damaged("journal/{name}.json {problem}")
+    expect read_file("lot/residents/{unit}.json") == record
+  })
+}
