@@ -53,6 +53,24 @@ pub fn Complex.find_damage(self, records: [Resident]) -> Damaged? {
 // link.
 pub type SharedFolder { files: io.Folder, pub readonly complex: Complex, lock_wait: Duration }
 
+// The folder, while these units' records are locked. Nothing is written except through one of
+// these.
+pub type LockedFolder { shared: read SharedFolder, locks: Locks, units: ProofOnly<List<Name>> }
+
+pub spec fn LockedFolder.holds(self, unit: Name) -> Bool { @units.has(unit) }
+
+pub spec fn LockedFolder.holds_all(self, records: [Resident]) -> Bool {
+  every record in records { @holds(record.unit) }
+}
+
+// Each unit that it holds has a byte in the lock file, and that byte is locked.
+spec fn LockedFolder.has_its_locks(self) -> Bool {
+  roster = @shared.complex.units
+  (every unit in @units { roster.has(unit) }) and every number, unit in roster {
+    if @holds(unit) { @locks.covers(number) }
+  }
+}
+
 // Makes the folder, which appears whole or not at all. It fails if the name is taken.
 pub fn create(path: Path, residents: [Resident]) {
   complex = Complex {
@@ -83,20 +101,29 @@ pub fn SharedFolder.space(self, name: Name) -> Space {
 }
 
 // Locks these units' records, in the roster's order.
-pub fn SharedFolder.lock(self, units: [Name]) -> Locks {
+pub fn SharedFolder.lock(self, units: [Name]) -> LockedFolder {
+  from self
+  claim if succeeds { result.units == units and result.has_its_locks() }
+
   for unit in units {
     if not @complex.units.has(unit) { fail Unknown.unit(unit) }
   }
 
-  locks.lock_some(@lock_file(), @complex.units.map(unit => units.has(unit)), @lock_wait)
+  held = locks.lock_some(@lock_file(), @complex.units.map(unit => units.has(unit)), @lock_wait)
+  LockedFolder { shared: self, locks: held, units: proof_only(units) }
 }
 
-pub fn SharedFolder.lock_all(self) -> Locks { locks.lock_all(@lock_file(), @lock_wait) }
+pub fn SharedFolder.lock_all(self) -> LockedFolder {
+  claim if succeeds { result.units == @complex.units and result.has_its_locks() }
+
+  held = locks.lock_all(@lock_file(), @lock_wait)
+  LockedFolder { shared: self, locks: held, units: proof_only(@complex.units) }
+}
 
 // A missing file isn't made again, since another process may hold locks on the one that was there.
 fn SharedFolder.lock_file(self) -> io.File { @files.open_to_write("locks", create: false) }
 
-pub fn SharedFolder.read_record(self, unit: Name) -> Resident {
+fn SharedFolder.read_record(self, unit: Name) -> Resident {
   claim if succeeds { result.unit == unit }
   claim if succeeds and result.has_confirmed { result.ring.size > 0 }
 
@@ -113,18 +140,22 @@ pub fn SharedFolder.read_record(self, unit: Name) -> Resident {
   record
 }
 
-pub fn SharedFolder.read_records(self, units: [Name]) -> List<Resident> {
-  claim if succeeds { result.map(record => record.unit) == units }
+// Reads every record with no lock, so they may be out of date, and from different moments.
+pub fn SharedFolder.peek_records(self) -> List<Resident> {
+  var unwritten = Map<Name, Resident>()
+  for entry in @read_entries() {
+    for record in entry.records { unwritten[record.unit] = record }
+  }
 
-  units.map(unit => @read_record(unit))
-}
-
-pub fn SharedFolder.save_record(self, record: Resident) {
-  @files.save(record_file(record.unit), json.encode(record))
+  @complex.units.map(unit => unwritten.get(unit) else @read_record(unit))
 }
 
 // It's safe to call this with no lock, though other processes' entries may come and go meanwhile.
 pub fn SharedFolder.read_entries(self) -> List<Entry> {
+  claim if succeeds {
+    every entry in result, record in entry.records { @complex.units.has(record.unit) }
+  }
+
   var entries = List<Entry>()
   for name in @files.list_names("journal") {
     // Saves that are under way have hidden names, and network disks leave such files too.
@@ -142,13 +173,39 @@ pub fn SharedFolder.read_entries(self) -> List<Entry> {
   entries
 }
 
-pub fn SharedFolder.save_entry(self, entry: Entry) {
-  @files.save(entry_file(entry), json.encode(entry))
+pub fn LockedFolder.read_record(self, unit: Name) -> Resident {
+  proved require @holds(unit)
+  claim if succeeds { result.unit == unit }
+
+  @shared.read_record(unit)
 }
 
-pub fn SharedFolder.remove_entry(self, entry: Entry) { @files.remove(entry_file(entry)) }
+pub fn LockedFolder.read_records(self, units: [Name]) -> List<Resident> {
+  proved require every unit in units { @holds(unit) }
+  claim if succeeds { result.map(record => record.unit) == units }
 
-pub fn SharedFolder.sync_journal(self) { @files.sync("journal") }
+  units.map(unit => @read_record(unit))
+}
+
+pub fn LockedFolder.save_record(self, record: Resident) {
+  proved require @holds(record.unit)
+
+  @shared.files.save(record_file(record.unit), json.encode(record))
+}
+
+pub fn LockedFolder.save_entry(self, entry: Entry) {
+  proved require @holds_all(entry.records)
+
+  @shared.files.save(entry_file(entry), json.encode(entry))
+}
+
+pub fn LockedFolder.remove_entry(self, entry: Entry) {
+  proved require @holds_all(entry.records)
+
+  @shared.files.remove(entry_file(entry))
+}
+
+pub fn LockedFolder.sync_journal(self) { @shared.files.sync("journal") }
 
 // Two changes can't need the same name at once, since each holds its first record's lock.
 fn entry_file(entry: Entry) -> Text { "journal/{entry.records[0].unit}.json" }

@@ -5,51 +5,57 @@
 // holds the records' locks throughout. So if you hold a record's lock and find it in an entry, the
 // writer has stopped, and you have to finish its change before you read that record.
 import io
-import ./folder { Entry, SharedFolder }
-import ./locks { Locks }
+import ./folder { Entry, LockedFolder, SharedFolder }
 import ./resident { Name }
 
 // The disk failed during a change, which may have happened or not. It hasn't happened in part.
 pub data InDoubt { cause: io.Error }
 
-// The caller has to hold the locks of all the entry's records. It's safe to repeat.
-pub fn commit(shared: SharedFolder, entry: Entry) {
-  claim before SharedFolder.save_record(_, _) { SharedFolder.save_entry returned _ }
-  claim before SharedFolder.remove_entry(_, _) { SharedFolder.save_record never failed }
+// It's safe to repeat.
+pub fn commit(locked: LockedFolder, entry: Entry) {
+  proved require locked.holds_all(entry.records)
+  claim before LockedFolder.save_record(_, _) { LockedFolder.save_entry returned _ }
+  claim before LockedFolder.remove_entry(_, _) { LockedFolder.save_record never failed }
 
   {
     // A killed process may have removed an older entry and not synced that. A power cut mustn't
     // bring it back beside this one, since it would undo this change.
-    shared.sync_journal()
-    shared.save_entry(entry)
-    for record in entry.records { shared.save_record(record) }
-    shared.remove_entry(entry)
+    locked.sync_journal()
+    locked.save_entry(entry)
+    for record in entry.records { locked.save_record(record) }
+    locked.remove_entry(entry)
   } catch cause {
     fail InDoubt { cause }
   }
 }
 
 // Locks at least these units' records, and finishes any change to them that was left half done.
-pub fn lock_settled(shared: SharedFolder, units: [Name]) -> Locks {
+pub fn lock_settled(shared: SharedFolder, units: [Name]) -> LockedFolder {
+  from shared
+  claim if succeeds {
+    every unit in units { result.holds(unit) }
+  }
+
   var wanted = Set.of(units)
   loop {
-    locks = shared.lock(wanted.keys())
+    invariant every unit in units { wanted.has(unit) }
+
+    locked = shared.lock(wanted.keys())
     unfinished =
       shared.read_entries().filter(entry => entry.records.any(record => wanted.has(record.unit)))
-    needed = Set.of(unfinished.flat_map(entry => entry.records.map(record => record.unit)))
-    if wanted.has_all(needed) {
-      for entry in unfinished { commit(shared, entry) }
-      return locks
+    if unfinished.all(entry => entry.records.all(record => wanted.has(record.unit))) {
+      for entry in unfinished { commit(locked, entry) }
+      return locked
     }
 
     // The others may come earlier in the order, so this lets go of its locks and starts again.
-    wanted.add_all(needed)
+    for entry in unfinished { wanted.extend(entry.records.map(record => record.unit)) }
   }
 }
 
 // Locks every record, and finishes every change that was left half done.
-pub fn lock_all_settled(shared: SharedFolder) -> Locks {
-  locks = shared.lock_all()
-  for entry in shared.read_entries() { commit(shared, entry) }
-  locks
+pub fn lock_all_settled(shared: SharedFolder) -> LockedFolder {
+  locked = shared.lock_all()
+  for entry in shared.read_entries() { commit(locked, entry) }
+  locked
 }

@@ -12,6 +12,15 @@ const retry_interval = 2ms
 // The records stay locked until this is dropped.
 pub type Locks { file: io.File }
 
+// The kernel has granted this record's lock to the file that these Locks keep open.
+pub spec fn Locks.covers(self, number: Int) -> Bool { was_granted(@file, number) }
+
+spec fn was_granted(file: io.File, number: Int) -> Bool {
+  any Disk.lock(handle, first, count, mode) returned :done {
+    handle == file.handle and mode is :exclusive and first <= number < first + count
+  }
+}
+
 // Another process held a record for all of the wait.
 pub data Busy {}
 
@@ -19,6 +28,12 @@ pub data Busy {}
 pub fn lock_some(take file: io.File, is_wanted: [Bool], wait: Duration) -> Locks {
   claim before lock_range(_, next, _, _) {
     every lock_range(_, earlier, _, _) returned _ { earlier < next }
+  }
+
+  claim if succeeds {
+    every number, wanted in is_wanted {
+      if wanted { result.covers(number) }
+    }
   }
 
   deadline = Clock.monotonic() + wait
@@ -31,6 +46,10 @@ pub fn lock_some(take file: io.File, is_wanted: [Bool], wait: Duration) -> Locks
 
 // Locks every record in one step, so it holds none while it waits.
 pub fn lock_all(take file: io.File, wait: Duration) -> Locks {
+  claim if succeeds {
+    every number in 0..Size.largest() { result.covers(number) }
+  }
+
   lock_range(file, 0, Size.largest(), Clock.monotonic() + wait)
   Locks { file }
 }

@@ -1,6 +1,6 @@
 // Reads and changes records while other terminals do too. Each public function here locks what it
 // needs, and has let go by the time that it returns.
-import ./folder { Damaged, Entry, SharedFolder }
+import ./folder { Damaged, Entry, LockedFolder, SharedFolder }
 import ./group { Action, Group }
 import ./journal
 import ./promises { have_own_spaces, is_fair }
@@ -13,8 +13,10 @@ pub fn act(shared: SharedFolder, unit: Name, action: Action) -> Group {
   // whenever that's let go.
   var units: List<Name> = [unit]
   loop {
-    _locks = journal.lock_settled(shared, units)
-    ring = shared.read_record(unit).ring
+    invariant units.has(unit)
+
+    locked = journal.lock_settled(shared, units)
+    ring = locked.read_record(unit).ring
     needed: List<Name> = if ring.is_empty() { [unit] } else { ring }
     actor = needed.find(unit) else fail Damaged { reason: "{unit} isn't in its own ring" }
     if needed != units {
@@ -22,10 +24,10 @@ pub fn act(shared: SharedFolder, unit: Name, action: Action) -> Group {
       continue
     }
 
-    was = shared.read_records(units)
+    was = locked.read_records(units)
     var now = Group.of(was) else fail Damaged { reason: "the records of {unit}'s ring disagree" }
     now.apply(actor, action)
-    save_changes(shared, was, now)
+    save_changes(locked, was, now)
     return now
   }
 }
@@ -38,9 +40,9 @@ pub fn offer_ring(shared: SharedFolder, unit: Name) {
   }
 }
 
-// What this returns may be out of date.
+// This seldom takes locks, so that a search holds nobody up. So what it returns may be out of date.
 fn free_residents(shared: SharedFolder) -> List<Resident> {
-  var records = peek_records(shared)
+  var records = shared.peek_records()
 
   // A ring that completes during the reading looks like damage, and only locks can tell them apart.
   if shared.complex.find_damage(records) is not none { records = snapshot(shared) }
@@ -48,30 +50,21 @@ fn free_residents(shared: SharedFolder) -> List<Resident> {
   records
 }
 
-// This takes no locks, so that a search holds nobody up.
-fn peek_records(shared: SharedFolder) -> List<Resident> {
-  var unwritten = Map<Name, Resident>()
-  for entry in shared.read_entries() {
-    for record in entry.records { unwritten[record.unit] = record }
-  }
-
-  shared.complex.units.map(unit => unwritten.get(unit) else shared.read_record(unit))
-}
-
 fn try_offer(shared: SharedFolder, ring: [Name]) -> Bool {
-  _locks = journal.lock_settled(shared, ring)
-  was = shared.read_records(ring)
+  locked = journal.lock_settled(shared, ring)
+  was = locked.read_records(ring)
   var now = Group.of(was) else return false  // Some of them have joined another ring.
   if not now.offer() { return false }
-  save_changes(shared, was, now)
+  save_changes(locked, was, now)
   true
 }
 
-fn save_changes(shared: SharedFolder, was: [Resident], now: Group) {
+fn save_changes(locked: LockedFolder, was: [Resident], now: Group) {
+  proved require locked.holds_all(was)
   proved require is_fair(was, now.members)
 
   records = now.members.filter(member => not was.has(member))
-  if not records.is_empty() { journal.commit(shared, Entry { records }) }
+  if not records.is_empty() { journal.commit(locked, Entry { records }) }
 }
 
 // Returns every record, as they all were at one moment.
@@ -79,8 +72,8 @@ pub fn snapshot(shared: SharedFolder) -> List<Resident> {
   claim if succeeds { result.map(record => record.unit) == shared.complex.units }
   claim if succeeds { have_own_spaces(result, shared.complex.spaces) }
 
-  _locks = journal.lock_all_settled(shared)
-  records = shared.read_records(shared.complex.units)
+  locked = journal.lock_all_settled(shared)
+  records = locked.read_records(shared.complex.units)
   if shared.complex.find_damage(records) is some(damage) { fail damage }
   records
 }
