@@ -1,16 +1,23 @@
 // Locks on records. Record number n is locked by an fcntl lock on byte n of one file, so the kernel
 // releases it when the process ends, however that happens.
 //
-// A process holds one Locks at a time, and takes its records in rising order. So it only waits for
-// a record that's above all those that it holds, and no processes can wait for each other in a
-// circle. To lock more records, drop the Locks and start again.
+// A process holds one Locks at a time (main.stet claims it), and takes its records in rising order.
+// So it only waits for a record that's above all those that it holds, and no processes can wait for
+// each other in a circle. To lock more records, drop the Locks and start again.
 import io
 import tasks
 
 const retry_interval = 2ms
 
 // The records stay locked until this is dropped.
-pub type Locks { file: io.File }
+pub unique type Locks { file: io.File } cleanup release()
+
+// Closing the file is what frees the records. This marks that moment, so that claims can name it.
+fn release() {}
+
+pub spec fn are_all_released() -> Bool {
+  (after lock_some returned _ { release called }) and (after lock_all returned _ { release called })
+}
 
 // The kernel has granted this record's lock to the file that these Locks keep open.
 pub spec fn Locks.covers(self, number: Int) -> Bool { was_granted(@file, number) }

@@ -5,7 +5,7 @@ import cli
 import error
 import io
 import system
-import ./folder { SharedFolder }
+import ./folder { LockedFolder, SharedFolder }
 import ./group { Action }
 import ./journal
 import ./locks
@@ -13,6 +13,27 @@ import ./report
 import ./resident { Name }
 import ./roster
 import ./store
+
+// A command holds one set of locks at a time, or two commands could wait for each other.
+claim before locks.lock_some(_, _, _) { locks.are_all_released() }
+claim before locks.lock_all(_, _) { locks.are_all_released() }
+
+// Nothing else takes or frees a record's lock. A save locks only its own temporary file.
+claim never uses Disk.lock except [locks.lock_some, locks.lock_all, folder.create, io.Folder.save]
+
+// There's no other way to change a file.
+claim never uses files except [
+  files.read,
+  folder.create,
+  folder.open,
+  SharedFolder.lock_file,
+  locks.lock_some,
+  locks.lock_all,
+  LockedFolder.sync_journal,
+  LockedFolder.save_entry,
+  LockedFolder.save_record,
+  LockedFolder.remove_entry,
+]
 
 // Finds rings of residents who want each other's parking spaces, and swaps them all at once.
 data Options {
