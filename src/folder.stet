@@ -189,12 +189,22 @@ pub fn LockedFolder.read_records(self, units: [Name]) -> List<Resident> {
 
 pub fn LockedFolder.save_record(self, record: Resident) {
   proved require @holds(record.unit)
+  claim if succeeds {
+    any io.Folder.save(_, name, contents, _, durable) returned _ {
+      name == record_file(record.unit) and json.spells(contents, record) and durable
+    }
+  }
 
   @shared.files.save(record_file(record.unit), json.encode(record))
 }
 
 pub fn LockedFolder.save_entry(self, entry: Entry) {
   proved require @holds_all(entry.records)
+  claim if succeeds {
+    any io.Folder.save(_, name, contents, _, durable) returned _ {
+      name == entry_file(entry) and json.spells(contents, entry) and durable
+    }
+  }
 
   @shared.files.save(entry_file(entry), json.encode(entry))
 }

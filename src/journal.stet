@@ -14,8 +14,24 @@ pub data InDoubt { cause: io.Error }
 // It's safe to repeat.
 pub fn commit(locked: LockedFolder, entry: Entry) {
   proved require locked.holds_all(entry.records)
-  claim before LockedFolder.save_record(_, _) { LockedFolder.save_entry returned _ }
-  claim before LockedFolder.remove_entry(_, _) { LockedFolder.save_record never failed }
+
+  claim before LockedFolder.save_entry(_, saved) {
+    saved == entry and LockedFolder.sync_journal returned _
+  }
+
+  // A record is only replaced while the journal has the whole change.
+  claim before LockedFolder.save_record(_, record) {
+    entry.records.has(record)
+      and LockedFolder.save_entry returned _
+      and LockedFolder.remove_entry never called
+  }
+
+  claim before LockedFolder.remove_entry(_, removed) {
+    removed == entry
+      and every record in entry.records { LockedFolder.save_record(_, record) returned _ }
+  }
+
+  claim if succeeds { LockedFolder.remove_entry returned _ }
 
   {
     // A killed process may have removed an older entry and not synced that. A power cut mustn't
@@ -29,9 +45,25 @@ pub fn commit(locked: LockedFolder, entry: Entry) {
   }
 }
 
+// The journal was read after the locks were taken, and each change in it that touches these units
+// has been finished since.
+spec fn are_settled(units: [Name]) -> Bool {
+  (after SharedFolder.lock_file returned _ { SharedFolder.read_entries returned _ })
+    and last SharedFolder.read_entries returned entries
+    and every entry in entries {
+      if entry.records.any(record => units.has(record.unit)) { commit(_, entry) returned _ }
+    }
+}
+
+spec fn was_in_journal(entry: Entry) -> Bool {
+  last SharedFolder.read_entries returned entries and entries.has(entry)
+}
+
 // Locks at least these units' records, and finishes any change to them that was left half done.
 pub fn lock_settled(shared: SharedFolder, units: [Name]) -> LockedFolder {
   from shared
+  claim before commit(_, entry) { was_in_journal(entry) }
+  claim if succeeds { are_settled(units) }
   claim if succeeds {
     every unit in units { result.holds(unit) }
   }
@@ -55,6 +87,9 @@ pub fn lock_settled(shared: SharedFolder, units: [Name]) -> LockedFolder {
 
 // Locks every record, and finishes every change that was left half done.
 pub fn lock_all_settled(shared: SharedFolder) -> LockedFolder {
+  claim before commit(_, entry) { was_in_journal(entry) }
+  claim if succeeds { are_settled(shared.complex.units) }
+
   locked = shared.lock_all()
   for entry in shared.read_entries() { commit(locked, entry) }
   locked

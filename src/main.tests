@@ -147,6 +147,16 @@ test "the next command to need one of its records finishes a half-done change" w
   })
 }
 
+test "whatever fails as a half-done change is finished, all of it still happens" with scenarios {
+  with_complex(() => {
+    leave_half_a_swap()
+    command = each("show 102", "list")
+    _ = simulate(() => swapring(command))
+    power_loss()
+    expect spaces() == "BACDE"
+  })
+}
+
 test "hidden files in the journal are ignored, but a damaged entry is reported" with scenarios {
   with_complex(() => {
     write_file("lot/journal/.nfs000001", "left by the file server")
