@@ -21,13 +21,19 @@ pub type Refusal =
 // Either residents who are in no ring, or all the members of one, in its order. In a ring, each
 // member is to get the next one's space, and the last is to get the first's.
 pub type Group { pub readonly members: List<Resident> }
+  claim are_different(@members)
   claim are_free(@members) or are_ring(@members)
 
 // Returns none if the records contradict each other.
 pub fn Group.of(take members: List<Resident>) -> Group? {
   claim if result is some(group) { group.members == old members }
 
+  if not are_different(members) { return none }
   if are_free(members) or are_ring(members) { Group { members } } else { none }
+}
+
+fn are_different(members: [Resident]) -> Bool {
+  every i in 0..members.size, j in 0..i { members[i].unit != members[j].unit }
 }
 
 fn are_free(members: [Resident]) -> Bool {
@@ -42,7 +48,7 @@ fn are_ring(members: [Resident]) -> Bool {
 // Whether there are several members, all different, who each want the next one's space.
 fn can_trade(members: [Resident]) -> Bool {
   members.size >= 2
-    and (every i in 0..members.size, j in 0..i { members[i].unit != members[j].unit })
+    and are_different(members)
     and (every i in 0..members.size { members[i].wants(next_space(members, i)) })
 }
 

@@ -47,7 +47,7 @@ pub fn commit(locked: LockedFolder, entry: Entry) {
 
 // The journal was read after the locks were taken, and each change in it that touches these units
 // has been finished since.
-spec fn are_settled(units: [Name]) -> Bool {
+pub spec fn are_settled(units: [Name]) -> Bool {
   (after SharedFolder.lock_file returned _ { SharedFolder.read_entries returned _ })
     and last SharedFolder.read_entries returned entries
     and every entry in entries {
@@ -76,7 +76,7 @@ pub fn lock_settled(shared: SharedFolder, units: [Name]) -> LockedFolder {
     unfinished =
       shared.read_entries().filter(entry => entry.records.any(record => wanted.has(record.unit)))
     if unfinished.all(entry => entry.records.all(record => wanted.has(record.unit))) {
-      for entry in unfinished { commit(locked, entry) }
+      finish_all(locked, unfinished)
       return locked
     }
 
@@ -91,6 +91,15 @@ pub fn lock_all_settled(shared: SharedFolder) -> LockedFolder {
   claim if succeeds { are_settled(shared.complex.units) }
 
   locked = shared.lock_all()
-  for entry in shared.read_entries() { commit(locked, entry) }
+  finish_all(locked, shared.read_entries())
   locked
+}
+
+fn finish_all(locked: LockedFolder, entries: [Entry]) {
+  proved require every entry in entries { locked.holds_all(entry.records) }
+  claim if succeeds {
+    every entry in entries { commit(_, entry) returned _ }
+  }
+
+  for entry in entries { commit(locked, entry) }
 }

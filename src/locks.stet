@@ -12,11 +12,13 @@ const retry_interval = 2ms
 // The records stay locked until this is dropped.
 pub unique type Locks { file: io.File } cleanup release()
 
+fn Locks.new(take file: io.File) -> Locks { Locks { file } }
+
 // Closing the file is what frees the records. This marks that moment, so that claims can name it.
 fn release() {}
 
 pub spec fn are_all_released() -> Bool {
-  (after lock_some returned _ { release called }) and (after lock_all returned _ { release called })
+  after Locks.new returned _ { release called }
 }
 
 // The kernel has granted this record's lock to the file that these Locks keep open.
@@ -43,12 +45,13 @@ pub fn lock_some(take file: io.File, is_wanted: [Bool], wait: Duration) -> Locks
     }
   }
 
+  held = Locks(file)
   deadline = Clock.monotonic() + wait
   for number, wanted in is_wanted {
-    if wanted { lock_range(file, number, 1, deadline) }
+    if wanted { lock_range(held.file, number, 1, deadline) }
   }
 
-  Locks { file }
+  held
 }
 
 // Locks every record in one step, so it holds none while it waits.
@@ -57,8 +60,9 @@ pub fn lock_all(take file: io.File, wait: Duration) -> Locks {
     every number in 0..Size.largest() { result.covers(number) }
   }
 
-  lock_range(file, 0, Size.largest(), Clock.monotonic() + wait)
-  Locks { file }
+  held = Locks(file)
+  lock_range(held.file, 0, Size.largest(), Clock.monotonic() + wait)
+  held
 }
 
 fn lock_range(file: io.File, first: Size, count: Size, deadline: MonotonicTime) {

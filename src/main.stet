@@ -14,6 +14,22 @@ import ./resident { Name }
 import ./roster
 import ./store
 
+// A new change is only committed by save_changes, whose callers have to prove that it's fair.
+claim never uses journal.commit except [
+  store.save_changes,
+  journal.lock_settled,
+  journal.lock_all_settled,
+]
+
+// Every change starts from current records.
+claim before store.save_changes(_, was, _) inside store.act, store.try_offer {
+  store.are_current(was)
+}
+
+claim before LockedFolder.read_records(_, units) inside store.act, store.try_offer, store.snapshot {
+  journal.are_settled(units)
+}
+
 // A command holds one set of locks at a time, or two commands could wait for each other.
 claim before locks.lock_some(_, _, _) { locks.are_all_released() }
 claim before locks.lock_all(_, _) { locks.are_all_released() }

@@ -36,3 +36,13 @@ pub spec fn whole_ring_moves(was: [Resident], now: [Resident]) -> Bool {
     was[i].ring == was.map(each => each.unit) and now[i].space != was[i].space
   }
 }
+
+// If each written record replaces its unit's, then `was` becomes `now`, and nothing else changes.
+pub spec fn is_whole_change(written: [Resident], was: [Resident], now: [Resident]) -> Bool {
+  now.size == was.size
+    and (every record in written { now.has(record) })
+    and (every i in 0..now.size { now[i] == was[i] or written.has(now[i]) })
+    and every record in written, member in now {
+      if record.unit == member.unit { record == member }
+    }
+}

@@ -3,12 +3,28 @@
 import ./folder { Damaged, Entry, LockedFolder, SharedFolder }
 import ./group { Action, Group }
 import ./journal
-import ./promises { have_own_spaces, is_fair }
+import ./locks
+import ./promises { have_own_spaces, is_fair, is_whole_change }
 import ./resident { Name, Resident }
 import ./search
 
 // Carries out one resident's action, and returns their group as it then is.
 pub fn act(shared: SharedFolder, unit: Name, action: Action) -> Group {
+  claim if succeeds { locks.are_all_released() }
+
+  claim before Group.apply(applied_to, actor, asked) {
+    asked == action
+      and applied_to.members.get(actor)?.unit == unit
+      and are_current(applied_to.members)
+  }
+
+  // What's saved is what the action made, and the resident is only told of it once it's saved.
+  claim before save_changes(_, was, saved) {
+    are_current(was) and any Group.apply(applied, _, _) returned _ { applied == saved }
+  }
+
+  claim if succeeds { save_changes(_, _, result) returned _ }
+
   // Which records to lock is only known once the resident's own is locked, and it can change
   // whenever that's let go.
   var units: List<Name> = [unit]
@@ -51,6 +67,16 @@ fn free_residents(shared: SharedFolder) -> List<Resident> {
 }
 
 fn try_offer(shared: SharedFolder, ring: [Name]) -> Bool {
+  claim if succeeds { locks.are_all_released() }
+
+  claim before save_changes(_, was, saved) {
+    are_current(was) and any Group.offer(offered) returned true { offered == saved }
+  }
+
+  claim if succeeds {
+    after Group.offer(_) returned true { result and save_changes returned _ }
+  }
+
   locked = journal.lock_settled(shared, ring)
   was = locked.read_records(ring)
   var now = Group.of(was) else return false  // Some of them have joined another ring.
@@ -59,9 +85,21 @@ fn try_offer(shared: SharedFolder, ring: [Name]) -> Bool {
   true
 }
 
+// These records were read under the locks that are still held, and no change has been saved since.
+pub spec fn are_current(records: [Resident]) -> Bool {
+  (after SharedFolder.lock_file returned _ { LockedFolder.read_records returned _ })
+    and (after LockedFolder.save_entry returned _ { LockedFolder.read_records returned _ })
+    and last LockedFolder.read_records returned latest
+    and latest == records
+}
+
 fn save_changes(locked: LockedFolder, was: [Resident], now: Group) {
   proved require locked.holds_all(was)
   proved require is_fair(was, now.members)
+
+  // The whole change goes in one entry, which has nothing else.
+  claim before journal.commit(_, entry) { is_whole_change(entry.records, was, now.members) }
+  claim if succeeds { now.members == was or journal.commit returned _ }
 
   records = now.members.filter(member => not was.has(member))
   if not records.is_empty() { journal.commit(locked, Entry { records }) }
@@ -69,6 +107,7 @@ fn save_changes(locked: LockedFolder, was: [Resident], now: Group) {
 
 // Returns every record, as they all were at one moment.
 pub fn snapshot(shared: SharedFolder) -> List<Resident> {
+  claim if succeeds { locks.are_all_released() }
   claim if succeeds { result.map(record => record.unit) == shared.complex.units }
   claim if succeeds { have_own_spaces(result, shared.complex.spaces) }
 
