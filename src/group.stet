@@ -1,6 +1,6 @@
 // The rules for changing records. They use no files: a Group is the records that one command has
 // locked.
-import ./promises { is_fair, nobody_moves, whole_ring_moves }
+import ./promises { could_be_ring, is_fair, nobody_moves, whole_ring_moves, would_strand }
 import ./resident { Name, Resident, Space }
 
 // What one resident can ask for.
@@ -66,13 +66,41 @@ spec fn Group.offers(self, at: Int, space: Name) -> Bool {
     and @members[(at + 1) % @members.size].space.name == space
 }
 
+spec fn Group.refuses(self, actor: Int, action: Action) -> Bool {
+  member = @members.get(actor) else return true
+  has_moved = member.moved_from is not none
+  match action {
+    :look | :set_need(_) => false
+    :post(spaces) => any space in spaces {
+      space.name == member.space.name or would_strand(member, space)
+    }
+    :withdraw(spaces) => has_moved or spaces.has(member.space.name)
+    :withdraw_all => has_moved
+    :confirm(space) => not @offers(actor, space) and not (has_moved and space == member.space.name)
+  }
+}
+
+// The action says that the member no longer wants the space that their ring offers.
+spec fn Group.is_declined(self, actor: Int, action: Action) -> Bool {
+  member = @members.get(actor) else return false
+  offered = @members[if actor + 1 == @members.size { 0 } else { actor + 1 }].space
+  match action {
+    :look | :post(_) | :confirm(_) => false
+    :withdraw(spaces) => spaces.has(offered.name)
+    :withdraw_all => true
+    :set_need(need) => need and member.space.is_accessible and not offered.is_accessible
+  }
+}
+
 // Holds the members in a ring, unless they're held already or can't trade. Returns whether it did.
 pub fn Group.offer(edit self) -> Bool {
   claim is_fair(old @members, @members) and nobody_moves(old @members, @members)
+  claim result == could_be_ring(old @members)
 
-  claim every i in 0..@members.size {
-    @members[i].wishes == (old @members)[i].wishes
-      and @members[i].needs_accessible == (old @members)[i].needs_accessible
+  // Each member is put in the ring, or none is, and nothing else changes.
+  claim every i, was in old @members {
+    @members[i]
+      == if result { Resident { ..was, ring: @members.map(each => each.unit) } } else { was }
   }
 
   // A new ring starts with no confirmations, and takes nobody from another ring.
@@ -94,6 +122,7 @@ pub fn Group.offer(edit self) -> Bool {
 pub fn Group.apply(edit self, actor: Size, action: Action) {
   require actor < @members.size
   claim is_fair(old @members, @members)
+  claim fails == (old self).refuses(actor, action)
   claim if fails { @members == old @members }
 
   // People move exactly when the last member confirms the space that their ring offers them.
@@ -137,11 +166,54 @@ pub fn Group.apply(edit self, actor: Size, action: Action) {
 
   claim if succeeds and action is :withdraw_all { @members[actor].wishes.is_empty() }
 
+  // A post adds all of its spaces, and a wish stays until it's withdrawn or a ring completes.
+  spec completes = agrees and is_last
+  claim if succeeds and action is :post(spaces) {
+    every space in spaces { @members[actor].wishes.has(space.name) }
+  }
+
+  claim every i, was in old @members {
+    if completes {
+      @members[i].wishes.is_empty()
+    } else if i != actor or action is :look | :confirm(_) | :set_need(_) {
+      @members[i].wishes == was.wishes
+    }
+  }
+
+  claim every wish in (old @members)[actor].wishes {
+    if action is :post(_) or (action is :withdraw(spaces) and not spaces.has(wish)) {
+      @members[actor].wishes.has(wish)
+    }
+  }
+
+  // A ring ends just when it completes or a member declines. Until then it keeps each confirmation.
+  spec ends = completes or (succeeds and (old self).is_declined(actor, action))
+  claim every i, was in old @members {
+    if ends {
+      @members[i].ring.is_empty() and not @members[i].has_confirmed
+    } else {
+      @members[i].ring == was.ring
+        and @members[i].has_confirmed == (was.has_confirmed or (i == actor and agrees))
+    }
+  }
+
+  // A move is remembered until that resident next posts, so a withdrawal that's too late is
+  // refused.
+  claim every i, was in old @members {
+    if completes {
+      @members[i].moved_from == was.space.name
+    } else if succeeds and i == actor and action is :post(_) {
+      @members[i].moved_from is none
+    } else {
+      @members[i].moved_from == was.moved_from
+    }
+  }
+
   match action {
     :look => {}
     :post(spaces) => @post(actor, spaces)
     :withdraw(spaces) => @withdraw(actor, spaces)
-    :withdraw_all => @withdraw(actor, copy @members[actor].wishes)
+    :withdraw_all => @withdraw_all(actor)
     :confirm(space) => @confirm(actor, space)
     :set_need(needs_accessible) => @set_need(actor, needs_accessible)
   }
@@ -164,11 +236,23 @@ fn Group.post(edit self, actor: Size, spaces: [Space]) {
 fn Group.withdraw(edit self, actor: Size, spaces: [Name]) {
   require actor < @members.size
 
+  refuse_if_moved(@members[actor])
   own = @members[actor].space.name
-  if @members[actor].moved_from is not none { fail Refusal.too_late(own) }
   if spaces.has(own) { fail Refusal.own_space(own) }
   @members[actor].wishes.retain(wish => not spaces.has(wish))
   call_off_if_broken(edit @members)
+}
+
+fn Group.withdraw_all(edit self, actor: Size) {
+  require actor < @members.size
+
+  refuse_if_moved(@members[actor])
+  @members[actor].wishes.clear()
+  call_off_if_broken(edit @members)
+}
+
+fn refuse_if_moved(member: Resident) {
+  if member.moved_from is not none { fail Refusal.too_late(member.space.name) }
 }
 
 // Wishes that the need rules out are kept, but no ring grants them.

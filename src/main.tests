@@ -502,3 +502,12 @@ test "an entry with the wrong name or an unknown unit is reported, and not writt
     expect read_file("lot/residents/{unit}.json") == record
   })
 }
+
+test "a record that was mended by hand to hold one of its wishes can withdraw all" with scenarios {
+  with_complex(() => {
+    run_all(["post 101 B C"])
+    alter_record("101", `"name":"A"`, `"name":"B"`)
+    alter_record("102", `"name":"B"`, `"name":"A"`)
+    expect swapring("withdraw 101") == printed("101 has space B.\nNo wishes.")
+  })
+}

@@ -10,6 +10,23 @@ pub spec fn have_own_spaces(residents: [Resident], spaces: [Space]) -> Bool {
     }
 }
 
+// The move would leave them without the accessible space that they need and have.
+pub spec fn would_strand(resident: Resident, space: Space) -> Bool {
+  resident.needs_accessible and resident.space.is_accessible and not space.is_accessible
+}
+
+// These are several different residents, in no ring, who would each take the next one's space.
+pub spec fn could_be_ring(residents: [Resident]) -> Bool {
+  residents.size >= 2 and every i, resident in residents {
+    next = residents[if i + 1 == residents.size { 0 } else { i + 1 }].space
+    resident.ring.is_empty()
+      and (every j in 0..i { residents[j].unit != resident.unit })
+      and next.name != resident.space.name
+      and resident.wishes.has(next.name)
+      and not would_strand(resident, next)
+  }
+}
+
 pub spec fn is_fair(was: [Resident], now: [Resident]) -> Bool {
   now.size == was.size
     and (every i in 0..was.size { is_fair_to(was[i], now[i]) })
