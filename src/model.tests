@@ -12,7 +12,7 @@ data Person {
   needs_access: Bool = false,
   wishes: List<Int> = [],
   has_confirmed: Bool = false,
-  has_moved: Bool = false,
+  left: Int? = none,  // The space that they've just moved out of.
 }
 
 data Model { people: List<Person>, rings: List<List<Int>> = [] }
@@ -56,13 +56,13 @@ fn Model.end_ring(edit self, who: Int) {
 fn Model.post(edit self, who: Int, space: Int) -> Bool {
   if space == @people[who].space or @would_strand(who, space) { return false }
   @people[who].wishes.push_unique(space)
-  @people[who].has_moved = false
+  @people[who].left = none
   @search(who)
   true
 }
 
 fn Model.withdraw(edit self, who: Int, space: Int?) -> Bool {
-  if @people[who].has_moved or space == @people[who].space { return false }
+  if @people[who].left is not none or space == @people[who].space { return false }
   @people[who].wishes.retain(wish => space is some(named) and wish != named)
   if @offered(who) is some(offer) and not @people[who].wishes.has(offer) { @end_ring(who) }
   true
@@ -70,7 +70,7 @@ fn Model.withdraw(edit self, who: Int, space: Int?) -> Bool {
 
 fn Model.confirm(edit self, who: Int, space: Int) -> Bool {
   if @offered(who) != space {
-    return @people[who].has_moved and @people[who].space == space
+    return @people[who].left is not none and @people[who].space == space
   }
 
   @people[who].has_confirmed = true
@@ -80,7 +80,8 @@ fn Model.confirm(edit self, who: Int, space: Int) -> Bool {
     @end_ring(who)
     for member in ring {
       new_space = before.offered(member) else panic("they're in a ring")
-      @people[member] = Person { ..@people[member], space: new_space, wishes: [], has_moved: true }
+      left = @people[member].space
+      @people[member] = Person { ..@people[member], space: new_space, wishes: [], left }
     }
   }
 
@@ -106,9 +107,36 @@ fn Model.roster(self) -> Text {
   text
 }
 
+fn describe(space: Int) -> Text {
+  if space < accessible_count { "S{space} (accessible)" } else { "S{space}" }
+}
+
+// What the terminal tells this person.
+fn Model.status(self, who: Int) -> Text {
+  person = @people[who]
+  var text = "U{who} has space {describe(person.space)}.\n"
+  if person.needs_access { text.add("Needs an accessible space.\n") }
+  if person.left is some(space) { return "{text}Moved from S{space}: the ring is complete.\n" }
+  if person.wishes.is_empty() { return "{text}No wishes.\n" }
+
+  text.add("Wishes: {person.wishes.map(wish => "S{wish}").join(" ")}\n")
+  ring = @rings.first_where(each => each.has(who)) else return "{text}No ring yet.\n"
+  text.add("In a ring of {ring.size}:\n")
+  for member in ring {
+    offer = describe(@offered(member) else panic("they're in a ring"))
+    answer = if @people[member].has_confirmed { "confirmed" } else { "waiting" }
+    text.add("  U{member}: S{@people[member].space} -> {offer}, {answer}\n")
+  }
+
+  if not person.has_confirmed and @offered(who) is some(offer) {
+    text.add("To agree: confirm U{who} S{offer}\n")
+  }
+
+  text
+}
+
 // Takes one step in the model. Returns its command, and whether that's accepted.
-fn Model.step(edit self, edit rng: random.Rng) -> (Text, Bool) {
-  who = rng.below(unit_count)
+fn Model.step(edit self, who: Int, edit rng: random.Rng) -> (Text, Bool) {
   space = rng.below(unit_count)
   offer = @offered(who) else space
   match rng.below(16) {
@@ -138,8 +166,12 @@ test "the program agrees with the model" with scenarios {
     var moves = 0
     for _ in 0..150 {
       spaces_before = model.people.map(person => person.space)
-      (command, is_accepted) = model.step(edit rng)
-      expect run_command("lot {command}").exit_code == if is_accepted { 0 } else { 1 }
+      who = rng.below(unit_count)
+      (command, is_accepted) = model.step(who, edit rng)
+      outcome = run_command("lot {command}")
+      expect outcome.exit_code == if is_accepted { 0 } else { 1 }
+      expect outcome.stdout.trim_prefix("Posted.\n")
+        == if is_accepted { model.status(who) } else { "" }
       expect run_command("lot list").stdout == model.roster()
       if model.people.map(person => person.space) != spaces_before { moves += 1 }
     }
