@@ -90,6 +90,8 @@ pub fn create(path: Path, residents: [Resident]) {
 }
 
 pub fn open(path: Path, lock_wait: Duration) -> SharedFolder {
+  claim if succeeds { io.sync_parent returned _ }
+
   files = io.Folder.open_to_edit(path)
   io.sync_parent(path)  // `create` may have been killed just before it made the name durable.
   complex = read_json<Complex>(files, "complex.json")
@@ -215,7 +217,11 @@ pub fn LockedFolder.remove_entry(self, entry: Entry) {
   @shared.files.remove(entry_file(entry))
 }
 
-pub fn LockedFolder.sync_journal(self) { @shared.files.sync("journal") }
+pub fn LockedFolder.sync_journal(self) {
+  claim if succeeds { io.Folder.sync(_, "journal") returned _ }
+
+  @shared.files.sync("journal")
+}
 
 // Two changes can't need the same name at once, since each holds its first record's lock.
 fn entry_file(entry: Entry) -> Text { "journal/{entry.records[0].unit}.json" }

@@ -24,3 +24,15 @@ test "a lock on all the records keeps others from each" {
   _held = lock_all(lock_file(), 0s)
   expect not is_free([true]) and not is_free([false, false, true])
 }
+
+test "a wait for a held record lasts as long as was asked" {
+  _held = lock_some(lock_file(), [true], 0s)
+  started = Clock.monotonic()
+  if each(true, false) {
+    expect lock_some(lock_file(), [true], 3s) fails Busy {}
+  } else {
+    expect lock_all(lock_file(), 3s) fails Busy {}
+  }
+
+  expect 3s <= Clock.monotonic() - started <= 3s + retry_interval
+}

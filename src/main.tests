@@ -261,6 +261,31 @@ test "two rings at once can't both hold one resident" with scenarios {
   })
 }
 
+test "a search that loses a member to another ring goes on to the next ring" with scenarios {
+  with_complex(() => {
+    run_all(["post 102 A E", "post 103 A"])
+    simulate(
+      only: [],
+      () => tasks.all(() => run_all(["post 101 B C"]), () => run_all(["post 105 B"])),
+    )
+    expect is_in_ring("101") and is_in_ring("102") and is_in_ring("103") == is_in_ring("105")
+  })
+}
+
+test "a search finds residents who were freed by a half-done change" with scenarios {
+  with_ring(() => {
+    run_all(["post 103 E"])
+    in_ring = read_file("lot/residents/103.json") else ""
+    run_all(["withdraw 101"])
+    freed = ["101", "102", "103"].map(unit => read_file("lot/residents/{unit}.json") else "")
+    write_file("lot/journal/101.json", "\{\"records\":[{freed.join(",")}]}")
+    write_file("lot/residents/103.json", in_ring)
+
+    run_all(["post 105 C"])
+    expect is_in_ring("105") and is_in_ring("103") and not is_in_ring("101")
+  })
+}
+
 test "records that disagree about a ring are reported" with scenarios {
   with_complex(() => {
     backup = read_file("lot/residents/102.json") else ""

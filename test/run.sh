@@ -32,3 +32,9 @@ unit,space,accessible,needs_accessible
 END
 [ -z "$(ls -A lot/journal)" ]
 [ -z "$(find lot ! -perm -g+w)" ]
+
+# A lost lock file isn't made again, since another terminal may still hold locks on the old one.
+rm lot/locks
+"$PROGRAM" lot post 101동101호 B1-01 || code=$?
+[ "$code" = 3 ]
+[ ! -e lot/locks ]
