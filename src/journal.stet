@@ -14,6 +14,12 @@ pub data InDoubt { cause: io.Error }
 // It's safe to repeat.
 pub fn commit(locked: LockedFolder, entry: Entry) {
   proved require locked.holds_all(entry.records)
+  claim never uses files except [
+    LockedFolder.sync_journal,
+    LockedFolder.save_entry,
+    LockedFolder.save_record,
+    LockedFolder.remove_entry,
+  ]
 
   claim before LockedFolder.save_entry(_, saved) {
     saved == entry and LockedFolder.sync_journal returned _

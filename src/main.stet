@@ -45,10 +45,7 @@ claim never uses files except [
   SharedFolder.lock_file,
   locks.lock_some,
   locks.lock_all,
-  LockedFolder.sync_journal,
-  LockedFolder.save_entry,
-  LockedFolder.save_record,
-  LockedFolder.remove_entry,
+  journal.commit,
 ]
 
 // Finds rings of residents who want each other's parking spaces, and swaps them all at once.
