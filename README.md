@@ -78,6 +78,10 @@ roster's order (src/locks.stet), and writes them through a journal (src/journal.
 dies halfway, the next command that needs one of those records finishes the change. With 15,000
 units, a search or a list takes about 0.1 s, and a confirmation under 10 ms.
 
+Back up and restore the folder whole, while no command is running. If one record is restored alone,
+it may hold a space that someone else has by now. Then `list` and every search exit with 3 and name
+both units, until the files are mended by hand.
+
 ## What's proved, and what's tested
 
 Proved, for every roster that's accepted:
@@ -85,25 +89,52 @@ Proved, for every roster that's accepted:
 
 Proved, for every change that's worked out from the records that a command has read:
 - Its residents have the same spaces between them afterward, one each.
-- Each keeps their own space or gets one that they wished for. Only their own post adds a wish, and
-  a withdrawal that isn't refused removes it.
+- Each keeps their own space or gets one that they wished for.
+- A post that isn't refused adds all of its wishes, and nothing else adds any. A withdrawal that
+  isn't refused removes those that it names. Every other wish stays until its owner moves.
+- Residents that the search proposes are offered their ring exactly if they're all free and would
+  each take the next one's space.
 - Either nobody moves, or every member of one ring moves to the space that it offered them. That
   happens exactly when the last member confirms, and nobody counts as having confirmed unless they
   did so in that ring.
+- A ring and its confirmations stay until it completes, or a member withdraws the offered space or
+  reports a need that rules it out. Then it ends for all of its members.
 - Nobody who needs an accessible space, and has one, is left without one. Only they can change that
   need.
+- Given units and spaces that exist, just these are refused: a post or a withdrawal of one's own
+  space, a post that would lose a needed accessible space, a withdrawal between a move and the next
+  post, and a confirmation of a space that's neither offered nor just moved to.
 
-Also proved: a set of locks is taken in rising order, no record is written before its journal entry
-is saved, and the entry isn't removed if writing a record failed.
+Proved, of the locks that each command takes and the calls that it makes to the disk:
+- After `init`, it writes a record only while it holds that record's lock. It reads the records for
+  a change, or for a list, under their locks too, and keeps them from that read through the write.
+  Only the search reads without locks, and its ring is read again under them.
+- It holds one set of locks at a time, and takes each set in rising order or in one step.
+- Before it reads those records, it finishes each change to them that it found in the journal.
+- A change goes in one journal entry, which has every record that changed and none that differs from
+  what was worked out. A change only succeeds once that entry has been written out.
+- No record is written before its entry is saved, and the entry isn't removed until every one of its
+  records has been saved. Each of those saves is durable, and has the JSON of that record or entry.
+
+Those proofs are about one command at a time. They stop at the kernel's locks and the library's
+saves, and don't describe a crash or another process.
 
 Only tested:
-- That those changes reach the files whole, and that a command holds the right locks and reads
-  current records. So the rules above are only tested under races, kills, power cuts and failing
+- That they add up to the rules holding in the folder, under races, kills, power cuts and failing
   disks. The tests simulate all of those, and also race and kill real processes.
-- That terminals never wait for each other forever.
+- That terminals never wait for each other forever, though the order of their locks is proved.
+- That `init` writes the roster's records, that each record is read from the file that it was saved
+  in, and that every entry in the journal is found.
 - That the search finds the shortest ring, against a search of every ring.
 - Reading the command line and printing the answers. Random histories of commands are compared with
   a plain model.
 
-Checked at run time: that each file can be read as what it should be, and that the records of a
-ring agree. Edits by hand that keep to both aren't noticed.
+Checked at run time:
+- That each file can be read as what it should be, and that the records of a ring agree whenever a
+  member acts or looks.
+- On every list and search, that each record has a different one of the roster's spaces. That check
+  is proved to refuse just the records that don't. Other commands read only their own ring, so they
+  don't make it, and a ring that was offered earlier can still complete.
+
+An edit or a restored file that passes those checks isn't noticed, even if it brings back a wish or
+a confirmation that was withdrawn.
