@@ -536,3 +536,34 @@ test "a record that was mended by hand to hold one of its wishes can withdraw al
     expect swapring("withdraw 101") == printed("101 has space B.\nNo wishes.")
   })
 }
+
+test "a ring doesn't complete with a restored record's space, which is someone else's"
+    with scenarios {
+  with_complex(() => {
+    run_all(["post 101 B", "post 102 A C"])
+    backup = read_file("lot/residents/101.json") else ""
+    run_all(["withdraw 101", "post 101 C", "post 103 A", "confirm 101 C", "confirm 103 A"])
+
+    // The same two are in a ring again, in the same order, so the backup fits it.
+    run_all(["withdraw 102", "post 101 B", "post 102 A C", "confirm 102 C"])
+    current = read_file("lot/residents/101.json") else ""
+    write_file("lot/residents/101.json", backup)
+    expect swapring("confirm 101 B") == damaged("101 and 103 both have space A")
+
+    write_file("lot/residents/101.json", current)
+    expect spaces() == "CBADE"
+    run_all(["confirm 101 B"])
+    expect spaces() == "BCADE"
+  })
+}
+
+test "a ring doesn't take a needed accessible space that its record calls ordinary" with scenarios {
+  with_accessible_offer(() => {
+    alter_record("105", `"is_accessible":true`, `"is_accessible":false`)
+    run_all(["need 105 yes"])
+    expect swapring("confirm 101 E") == damaged("105's space E doesn't match complex.json")
+
+    run_all(["withdraw 105"])  // The damage doesn't keep anyone from backing out.
+    expect not is_in_ring("101")
+  })
+}
