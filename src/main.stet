@@ -9,6 +9,7 @@ import ./folder { LockedFolder, SharedFolder }
 import ./group { Action }
 import ./journal
 import ./locks
+import ./promises { nobody_moves }
 import ./report
 import ./resident { Name }
 import ./roster
@@ -28,6 +29,11 @@ claim before store.save_changes(_, was, _) inside store.act, store.try_offer {
 
 claim before LockedFolder.read_records(_, units) inside store.act, store.try_offer, store.snapshot {
   journal.are_settled(units)
+}
+
+// Nobody moves until the command has found that every resident has a space of their own.
+claim before store.save_changes(_, was, now) {
+  nobody_moves(was, now.members) or store.has_checked_everyone()
 }
 
 // A command holds one set of locks at a time, or two commands could wait for each other.

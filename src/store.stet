@@ -1,6 +1,6 @@
 // Reads and changes records while other terminals do too. Each public function here locks what it
 // needs, and has let go by the time that it returns.
-import ./folder { Damaged, Entry, LockedFolder, SharedFolder }
+import ./folder { Complex, Damaged, Entry, LockedFolder, SharedFolder }
 import ./group { Action, Group }
 import ./journal
 import ./locks
@@ -91,6 +91,13 @@ pub spec fn are_current(records: [Resident]) -> Bool {
     and (after LockedFolder.save_entry returned _ { LockedFolder.read_records returned _ })
     and last LockedFolder.read_records returned latest
     and latest == records
+}
+
+// The records of all the units have been checked together, and found to be undamaged.
+pub spec fn has_checked_everyone() -> Bool {
+  any Complex.find_damage(complex, records) returned none {
+    records.map(record => record.unit) == complex.units
+  }
 }
 
 fn save_changes(locked: LockedFolder, was: [Resident], now: Group) {
