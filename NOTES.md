@@ -40,8 +40,9 @@
   one is refused.
 - A name is 1 to 100 bytes of Hangul syllables, Latin letters, digits and inner hyphens. It has to be
   typed as the roster has it, and no two units or spaces there may differ only in case.
-- A damaged record stops the commands that read it, which include every search and list. A damaged
-  journal entry stops them all.
-- If two records hold one space, or a record's space isn't as the roster had it, every search and
-  list stops with exit code 3 and names the units, until the files are mended by hand. So no new
-  ring is offered. The other commands read only their own ring's records, and go on working.
+- A damaged record stops the commands that read it, which include every search, list and
+  confirmation. A damaged journal entry stops them all.
+- If two records hold one space, or a record's space isn't as the roster had it, every search, list
+  and confirmation stops with exit code 3 and names the units, until the files are mended by hand.
+  So no ring is offered or completed. The other commands read only their own ring's records, and go
+  on working.

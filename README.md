@@ -76,11 +76,11 @@ rename atomically, and show each terminal the others' changes at once.
 Each resident has a record of their own. A command locks just the records that it needs, in the
 roster's order (src/locks.stet), and writes them through a journal (src/journal.stet). If a terminal
 dies halfway, the next command that needs one of those records finishes the change. With 15,000
-units, a search or a list takes about 0.1 s, and a confirmation under 10 ms.
+units, a search, a list or a confirmation takes about 0.1 s, since each reads every record.
 
 Back up and restore the folder whole, while no command is running. If one record is restored alone,
-it may hold a space that someone else has by now. Then `list` and every search exit with 3 and name
-both units, until the files are mended by hand.
+it may hold a space that someone else has by now. Then every list, search and confirmation exits
+with 3 and names both units, so nobody moves until the files are mended by hand.
 
 ## What's proved, and what's tested
 
@@ -108,7 +108,9 @@ Proved, for every change that's worked out from the records that a command has r
 Proved, of the locks that each command takes and the calls that it makes to the disk:
 - After `init`, it writes a record only while it holds that record's lock. It reads the records for
   a change, or for a list, under their locks too, and keeps them from that read through the write.
-  Only the search reads without locks, and its ring is read again under them.
+  A search reads without locks, but its ring is read again under them.
+- It starts no move, and makes no list, until it has read every unit's record and found that each
+  has a different one of the roster's spaces.
 - It holds one set of locks at a time, and takes each set in rising order or in one step.
 - Before it reads those records, it finishes each change to them that it found in the journal.
 - A change goes in one journal entry, which has every record that changed and none that differs from
@@ -132,9 +134,8 @@ Only tested:
 Checked at run time:
 - That each file can be read as what it should be, and that the records of a ring agree whenever a
   member acts or looks.
-- On every list and search, that each record has a different one of the roster's spaces. That check
-  is proved to refuse just the records that don't. Other commands read only their own ring, so they
-  don't make it, and a ring that was offered earlier can still complete.
+- On every list, search and confirmation, that each record has a different one of the roster's
+  spaces. That check is proved to refuse just the records that don't.
 
 An edit or a restored file that passes those checks isn't noticed, even if it brings back a wish or
 a confirmation that was withdrawn.

@@ -144,9 +144,13 @@ fn SharedFolder.read_record(self, unit: Name) -> Resident {
 
 // Reads every record with no lock, so they may be out of date, and from different moments.
 pub fn SharedFolder.peek_records(self) -> List<Resident> {
+  claim if succeeds { result.map(record => record.unit) == @complex.units }
+
   var unwritten = Map<Name, Resident>()
-  for entry in @read_entries() {
-    for record in entry.records { unwritten[record.unit] = record }
+  for record in @read_entries().flat_map(entry => entry.records) {
+    invariant every unit, newer in unwritten { newer.unit == unit }
+
+    unwritten[record.unit] = record
   }
 
   @complex.units.map(unit => unwritten.get(unit) else @read_record(unit))

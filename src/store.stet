@@ -25,6 +25,9 @@ pub fn act(shared: SharedFolder, unit: Name, action: Action) -> Group {
 
   claim if succeeds { save_changes(_, _, result) returned _ }
 
+  // A ring's own records can't show that one of its spaces is someone else's.
+  if action is :confirm(_) { _ = checked_records(shared) }
+
   // Which records to lock is only known once the resident's own is locked, and it can change
   // whenever that's let go.
   var units: List<Name> = [unit]
@@ -56,14 +59,21 @@ pub fn offer_ring(shared: SharedFolder, unit: Name) {
   }
 }
 
-// This seldom takes locks, so that a search holds nobody up. So what it returns may be out of date.
 fn free_residents(shared: SharedFolder) -> List<Resident> {
-  var records = shared.peek_records()
-
-  // A ring that completes during the reading looks like damage, and only locks can tell them apart.
-  if shared.complex.find_damage(records) is not none { records = snapshot(shared) }
+  var records = checked_records(shared)
   records.retain(record => record.ring.is_empty())
   records
+}
+
+// Returns every record, or fails if they don't fit together. It seldom takes locks, so that it
+// holds nobody up. So what it returns may be out of date.
+fn checked_records(shared: SharedFolder) -> List<Resident> {
+  claim if succeeds { has_checked_everyone() }
+
+  records = shared.peek_records()
+
+  // A ring that completes during the reading looks like damage, and only locks can tell them apart.
+  if shared.complex.find_damage(records) is none { records } else { snapshot(shared) }
 }
 
 fn try_offer(shared: SharedFolder, ring: [Name]) -> Bool {
