@@ -39,6 +39,21 @@ def make_folder():
     timed("init", "roster.csv")
 
 
+def no_command_is_slowed_by_the_most_wishes():
+    commands = [
+        ["post", "U0", *SPACES[1:]],
+        ["post", "U0", *reversed(SPACES[1:])],
+        ["search", "U0"],
+        ["post", f"U{len(SPACES) - 1}", SPACES[0]],
+        ["show", "U0"],
+        ["need", "U0", "yes"],
+        ["confirm", "U0", SPACES[-1]],
+        ["withdraw", "U0", *SPACES[1:]],
+    ]
+    slow = [words[0] for words in commands if not is_quick(*words)]
+    assert not slow, slow
+
+
 def other_peoples_wishes_dont_slow_a_search():
     # These residents would take almost any space. Writing that is quicker than posting it.
     for n in range(10, 30):
@@ -50,4 +65,5 @@ def other_peoples_wishes_dont_slow_a_search():
 
 
 make_folder()
+no_command_is_slowed_by_the_most_wishes()
 other_peoples_wishes_dont_slow_a_search()
