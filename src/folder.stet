@@ -98,8 +98,9 @@ pub fn open(path: Path, lock_wait: Duration) -> SharedFolder {
   SharedFolder { files, complex, lock_wait }
 }
 
-pub fn SharedFolder.space(self, name: Name) -> Space {
-  @complex.spaces.first_where(space => space.name == name) else fail Unknown.space(name)
+pub fn SharedFolder.spaces(self, names: [Name]) -> List<Space> {
+  by_name = Map.of(@complex.spaces, space => (space.name, space))
+  names.map(name => by_name.get(name) else fail Unknown.space(name))
 }
 
 // Locks these units' records, in the roster's order.

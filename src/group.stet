@@ -223,14 +223,24 @@ pub fn Group.apply(edit self, actor: Size, action: Action) {
 fn Group.post(edit self, actor: Size, spaces: [Space]) {
   require actor < @members.size
 
+  spec was = @members
   edit member = @members[actor]
   for space in spaces {
     if space.name == member.space.name { fail Refusal.own_space(space.name) }
     if not member.can_use(space) { fail Refusal.not_accessible(space.name) }
   }
 
-  for space in spaces { member.wishes.push_unique(space.name) }
+  member.wishes = without_repeats(member.wishes + spaces.map(space => space.name))
   member.moved_from = none
+  prove every wish in was[actor].wishes { @members[actor].wishes.has(wish) }
+  prove @members.map(each => each.unit) == was.map(each => each.unit)
+}
+
+// Keeps the first of each name, in order.
+fn without_repeats(names: [Name]) -> List<Name> {
+  claim every name: Name { result.has(name) == names.has(name) }
+
+  Set.of(names).keys()
 }
 
 fn Group.withdraw(edit self, actor: Size, spaces: [Name]) {
@@ -239,7 +249,8 @@ fn Group.withdraw(edit self, actor: Size, spaces: [Name]) {
   refuse_if_moved(@members[actor])
   own = @members[actor].space.name
   if spaces.has(own) { fail Refusal.own_space(own) }
-  @members[actor].wishes.retain(wish => not spaces.has(wish))
+  withdrawn = Set.of(spaces)
+  @members[actor].wishes.retain(wish => not withdrawn.has(wish))
   call_off_if_broken(edit @members)
 }
 

@@ -107,7 +107,7 @@ fn init(path: Path, roster_file: Path) {
 // The wishes are saved before the search. So if two people post the last wishes of a ring at the
 // same time, at least one of their searches sees it.
 fn post(shared: SharedFolder, unit: Name, spaces: [Name]) {
-  _ = store.act(shared, unit, :post(spaces.map(name => shared.space(name))))
+  _ = store.act(shared, unit, :post(shared.spaces(spaces)))
   Console.print("Posted.")
   search(shared, unit)
 }
@@ -119,7 +119,7 @@ fn search(shared: SharedFolder, unit: Name) {
 
 fn withdraw(shared: SharedFolder, unit: Name, spaces: [Name]) {
   // A mistyped name is refused, or it would look like a withdrawal that had worked.
-  for name in spaces { _ = shared.space(name) }
+  _ = shared.spaces(spaces)
   act(shared, unit, if spaces.is_empty() { :withdraw_all } else { :withdraw(spaces) })
 }
 

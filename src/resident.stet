@@ -34,8 +34,12 @@ pub fn Resident.can_use(self, space: Space) -> Bool {
   space.is_accessible or not (@needs_accessible and @space.is_accessible)
 }
 
+pub fn Resident.can_move_to(self, space: Space) -> Bool {
+  space.name != @space.name and @can_use(space)
+}
+
 pub fn Resident.wants(self, space: Space) -> Bool {
-  space.name != @space.name and @wishes.has(space.name) and @can_use(space)
+  @wishes.has(space.name) and @can_move_to(space)
 }
 
 expect ["101동1203호", "B2-041", "7"].all(is_name)

@@ -25,7 +25,7 @@ fn wish_graph(residents: [Resident]) -> Graph {
     residents,
     (edit edges, wisher) => for wish in wisher.wishes {
       holder = holders.get(wish) else continue
-      if wisher.wants(residents[holder].space) { edges.add(holder) }
+      if wisher.can_move_to(residents[holder].space) { edges.add(holder) }
     },
   )
 }
