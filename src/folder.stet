@@ -196,10 +196,10 @@ pub fn LockedFolder.read_records(self, units: [Name]) -> List<Resident> {
 
 pub fn LockedFolder.save_record(self, record: Resident) {
   proved require @holds(record.unit)
-  claim if succeeds {
-    any io.Folder.save(_, name, contents, _, durable) returned _ {
-      name == record_file(record.unit) and json.spells(contents, record) and durable
-    }
+  claim never uses files except [io.Folder.save]
+  claim if succeeds { io.Folder.save returned _ }
+  claim before io.Folder.save(_, name, contents, _, durable) {
+    name == record_file(record.unit) and json.spells(contents, record) and durable
   }
 
   @shared.files.save(record_file(record.unit), json.encode(record))
@@ -207,10 +207,10 @@ pub fn LockedFolder.save_record(self, record: Resident) {
 
 pub fn LockedFolder.save_entry(self, entry: Entry) {
   proved require @holds_all(entry.records)
-  claim if succeeds {
-    any io.Folder.save(_, name, contents, _, durable) returned _ {
-      name == entry_file(entry) and json.spells(contents, entry) and durable
-    }
+  claim never uses files except [io.Folder.save]
+  claim if succeeds { io.Folder.save returned _ }
+  claim before io.Folder.save(_, name, contents, _, durable) {
+    name == entry_file(entry) and json.spells(contents, entry) and durable
   }
 
   @shared.files.save(entry_file(entry), json.encode(entry))
@@ -218,11 +218,15 @@ pub fn LockedFolder.save_entry(self, entry: Entry) {
 
 pub fn LockedFolder.remove_entry(self, entry: Entry) {
   proved require @holds_all(entry.records)
+  claim never uses files except [io.Folder.remove]
+  claim if succeeds { io.Folder.remove returned _ }
+  claim before io.Folder.remove(_, name, _) { name == entry_file(entry) }
 
   @shared.files.remove(entry_file(entry))
 }
 
 pub fn LockedFolder.sync_journal(self) {
+  claim never uses files except [io.Folder.sync]
   claim if succeeds { io.Folder.sync(_, "journal") returned _ }
 
   @shared.files.sync("journal")

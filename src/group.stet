@@ -28,6 +28,10 @@ pub type Group { pub readonly members: List<Resident> }
 pub fn Group.of(take members: List<Resident>) -> Group? {
   claim if result is some(group) { group.members == old members }
 
+  // It refuses nothing that a Group may hold, so whatever one command saved, the next can use.
+  claim (result is not none)
+    == (are_different(old members) and (are_free(old members) or are_ring(old members)))
+
   if not are_different(members) { return none }
   if are_free(members) or are_ring(members) { Group { members } } else { none }
 }
