@@ -12,6 +12,19 @@
   resident who is using it.
 - **What happens when people move in or out?** A resident is a unit (a flat), and the units and
   spaces are fixed when the folder is made. There are no vacant spaces.
+- **Should a restored record always be noticed?** Today it isn't. If a ring is called off and offered
+  again, a record restored from the first brings back its confirmation, and the resident can move
+  without confirming again. Giving each offer its own number would catch that, but changes the saved
+  files. It wouldn't catch a withdrawn wish that comes back.
+- **Should calling a ring off search again for its members?** Today it doesn't, so two residents who
+  want each other's spaces can both see "No ring yet" until one of them posts or searches. The same
+  goes for `need UNIT no`. Searching would make a withdrawal read every record.
+- **Should a post or a new need be refused if the resident has just moved?** Today both are accepted,
+  and print the new space. Someone whose `need UNIT yes` comes just after the last confirmation has
+  lost their accessible space, yet it exits with 0. A post doesn't mention the move, and a withdrawal
+  after it is no longer refused as too late. The alternative is to have them acknowledge the move.
+- **Should there be a command to mend a damaged folder?** Today it's done by hand. Until then, members
+  of a ring whose records disagree can't even withdraw, and `list` doesn't report that kind of damage.
 
 ## Rules that must always hold
 1. I always have exactly one space, and nobody else has it too.

@@ -63,6 +63,7 @@ swapring lot list
 | 2 | The command line or the roster is wrong |
 | 3 | The folder couldn't be read or written. A change happened whole or not at all, and `show` says which |
 | 4 | Another terminal held the records for all of `--wait`, which is 10s by default. Try again |
+| 101, 141 | The answer couldn't be printed, though a change may have been made. `list` gives 3 for that |
 
 Once `post` has printed `Posted.`, the wishes are saved, even if its search then fails.
 
@@ -78,9 +79,10 @@ roster's order (src/locks.stet), and writes them through a journal (src/journal.
 dies halfway, the next command that needs one of those records finishes the change. With 15,000
 units, a search, a list or a confirmation takes about 0.1 s, since each reads every record.
 
-Back up and restore the folder whole, while no command is running. If one record is restored alone,
-it may hold a space that someone else has by now. Then every list, search and confirmation exits
-with 3 and names both units, so nobody moves until the files are mended by hand.
+Back up and restore the folder whole, while no command is running: replacing the file `locks` lets
+two commands hold one record. If one record is restored alone, it may hold a space that someone else
+has by now. Then every list, search and confirmation exits with 3 and names both units, so nobody
+moves until the files are mended by hand.
 
 ## What's proved, and what's tested
 
@@ -99,8 +101,8 @@ Proved, for every change that's worked out from the records that a command has r
   did so in that ring.
 - A ring and its confirmations stay until it completes, or a member withdraws the offered space or
   reports a need that rules it out. Then it ends for all of its members.
-- Nobody who needs an accessible space, and has one, is left without one. Only they can change that
-  need.
+- Nobody who needs an accessible space, and has one, is left without one. Only a `need` command
+  for their unit changes that need.
 - Given units and spaces that exist, just these are refused: a post or a withdrawal of one's own
   space, a post that would lose a needed accessible space, a withdrawal between a move and the next
   post, and a confirmation of a space that's neither offered nor just moved to.
@@ -128,6 +130,7 @@ Only tested:
 - That `init` writes the roster's records, that each record is read from the file that it was saved
   in, and that every entry in the journal is found.
 - That the search finds the shortest ring, against a search of every ring.
+- That no command takes much longer than a list, even with wishes for every space.
 - Reading the command line and printing the answers. Random histories of commands are compared with
   a plain model.
 
