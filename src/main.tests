@@ -567,3 +567,20 @@ test "a ring doesn't take a needed accessible space that its record calls ordina
     expect not is_in_ring("101")
   })
 }
+
+fn back_up(unit: Str) -> Text {
+  read_file("lot/residents/{unit}.json") else panic("every unit has a record")
+}
+
+fn restore(unit: Str, backup: Str) { write_file("lot/residents/{unit}.json", backup) }
+
+test "a confirmation that's restored from an earlier offer moves nobody" with scenarios {
+  with_complex(() => {
+    run_all(["post 101 B", "post 102 A", "confirm 101 B"])
+    backup = back_up("101")
+    run_all(["withdraw 102", "post 102 A"])
+    restore("101", backup)
+    expect swapring("confirm 102 A") == damaged("the records of 102's ring disagree")
+    expect spaces() == "ABCDE"
+  })
+}
