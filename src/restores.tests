@@ -1,0 +1,103 @@
+// Runs random histories through the real main, in which single records are restored from backups.
+// The test numbers the offers itself, so it doesn't rely on how the program tells them apart.
+import json
+import random
+import server/scenarios { CommandResult, read_file, run_command, write_file }
+import ./main as swapring
+import ./resident { Resident }
+
+// Each unit is named after its position.
+const roster = "unit,space,accessible,needs_accessible\n0,A,no,no\n1,B,no,no\n2,C,no,no\n"
+const unit_count = 3
+
+// A record's file at one moment, and the number of the step that offered the ring that it names.
+data Version { text: Text, record: Resident, offer: Int? }
+
+data History {
+  now: List<Version>,
+  backups: List<Version>,
+  last_listable: List<Version>,  // The latest records in which no two had one space.
+}
+
+fn read_version(unit: Int, offer: Int) -> Version {
+  text = read_file("lot/residents/{unit}.json") else panic("every unit has a record")
+  record = json.try_decode<Resident>(text) else panic("the program wrote it")
+  Version { text, record, offer: if record.ring.is_empty() { none } else { offer } }
+}
+
+fn members_of(versions: [Version], unit: Int) -> List<Version> {
+  versions[unit].record.ring.map(name => versions[name.to_int() else panic("it's a position")])
+}
+
+fn is_listable(versions: [Version]) -> Bool {
+  Set.of(versions.map(each => each.record.space.name)).size == unit_count
+}
+
+fn History.restore(edit self, backup: Version) {
+  write_file("lot/residents/{backup.record.unit}.json", backup.text)
+  @now[backup.record.unit.to_int() else panic("it's a position")] = backup
+}
+
+// Sometimes restores one record from a recent backup, or mends a folder that can't be listed.
+fn History.tamper(edit self, edit rng: random.Rng) {
+  if is_listable(@now) { @last_listable = @now }
+  if rng.below(3) > 0 { return }
+  if not is_listable(@now) {
+    for backup in copy @last_listable { @restore(backup) }
+  } else if rng.choice(@backups.last_items(16)) is some(backup) {
+    @restore(backup)
+  }
+}
+
+fn History.draw_command(self, unit: Int, edit rng: random.Rng) -> Text {
+  record = @now[unit].record
+  if rng.below(4) == 0 { return "withdraw {unit}" }
+  if record.ring.find(record.unit) is some(at) {
+    return "confirm {unit} {members_of(@now, unit)[(at + 1) % record.ring.size].record.space.name}"
+  }
+
+  // Most wish for the next unit's space, so that there are rings of three too.
+  holder = (unit + if rng.below(4) == 0 { 2 } else { 1 }) % unit_count
+  "post {unit} {@now[holder].record.space.name}"
+}
+
+fn History.run(edit self, command: Str, step: Int) -> CommandResult {
+  outcome = run_command("lot {command}")
+  for unit in 0..unit_count {
+    version = read_version(unit, @now[unit].offer else step)
+    if version != @now[unit] { @backups.push(version) }
+    @now[unit] = version
+  }
+
+  outcome
+}
+
+// Whoever moved was in the actor's offer, and had confirmed it.
+fn check_moves(was: [Version], now: [Version], actor: Int, command: Str) {
+  for unit, before in was {
+    if now[unit].record.space != before.record.space {
+      expect command.starts_with("confirm") and before.offer == was[actor].offer
+      expect before.record.has_confirmed or unit == actor
+    }
+  }
+}
+
+test "the rules hold whichever records are restored" with scenarios {
+  var rng = random.new(u64(each(0..12)))
+  scenarios.run(swapring.main, autostart: false, files: [("roster.csv", roster)], () => {
+    expect run_command("lot init roster.csv").exit_code == 0
+    first = List.filled_by(unit_count, unit => read_version(unit, 0))
+    var history = History { now: first, backups: first, last_listable: first }
+    for step in 0..250 {
+      history.tamper(edit rng)
+      was = history.now
+      actor = rng.below(unit_count)
+      command = history.draw_command(actor, edit rng)
+      _ = history.run(command, step)
+      check_moves(was, history.now, actor, command)
+    }
+
+    // Otherwise this history would show little.
+    expect history.backups.any(backup => backup.record.moved_from is not none)
+  })
+}
