@@ -6,7 +6,8 @@ None.
 ## Rules that must always hold
 1. I always have exactly one space, and nobody else has it too.
 2. I keep my own space, or get one that I asked for and haven't withdrawn.
-3. I never move until I, and everyone else in my ring, have confirmed that move.
+3. I never move until I, and everyone else in my ring, have confirmed that move. I move only on a
+   confirmation that I gave to this very offer.
 4. Everyone in my ring moves or nobody does, even if a terminal dies halfway.
 5. If I'm told that my withdrawal worked, I don't move. If the ring completed first, I'm told so.
 6. If I need an accessible space and have one, I'm never left without one.
@@ -37,6 +38,8 @@ None.
   one is refused.
 - A name is 1 to 100 bytes of Hangul syllables, Latin letters, digits and inner hyphens. It has to be
   typed as the roster has it, and no two units or spaces there may differ only in case.
+- Records from different offers disagree, even if the members are the same. Two offers from before
+  offers had ids aren't told apart. Such a ring keeps its confirmations, and can complete.
 - A damaged record stops the commands that read it, which include every search, list and
   confirmation. A damaged journal entry stops them all.
 - If two records hold one space, or a record's space isn't as the roster had it, every search, list

@@ -72,7 +72,8 @@ Once `post` has printed `Posted.`, the wishes are saved, even if its search then
 Everyone who can write to the folder is trusted. If the terminals use different accounts, put them
 in one group, make the folder inside a setgid folder of that group, and run every command with
 `umask 007`. It has only been tested on a local disk. A network disk has to honor `fcntl` locks,
-rename atomically, and show each terminal the others' changes at once.
+rename atomically, and show each terminal the others' changes at once. Update all the terminals
+together, since a version from before offers had ids drops the id from each record that it writes.
 
 Each resident has a record of their own. A command locks just the records that it needs, in the
 roster's order (src/locks.stet), and writes them through a journal (src/journal.stet). If a terminal
@@ -98,7 +99,7 @@ Proved, for every change that's worked out from the records that a command has r
   each take the next one's space.
 - Either nobody moves, or every member of one ring moves to the space that it offered them. That
   happens exactly when the last member confirms, and nobody counts as having confirmed unless they
-  did so in that ring.
+  did so in that offer. Records with different offers' ids never make a ring.
 - A ring and its confirmations stay until it completes, or a member withdraws the offered space or
   reports a need that rules it out. Then it ends for all of its members.
 - Nobody who needs an accessible space, and has one, is left without one. Only a `need` command
@@ -129,6 +130,7 @@ Only tested:
 - That terminals never wait for each other forever, though the order of their locks is proved.
 - That `init` writes the roster's records, that each record is read from the file that it was saved
   in, and that every entry in the journal is found.
+- That each offer gets a new id, by random histories in which single records are restored.
 - That the search finds the shortest ring, against a search of every ring.
 - That no command takes much longer than a list, even with wishes for every space.
 - Reading the command line and printing the answers. Random histories of commands are compared with
@@ -140,5 +142,7 @@ Checked at run time:
 - On every list, search and confirmation, that each record has a different one of the roster's
   spaces. That check is proved to refuse just the records that don't.
 
-An edit or a restored file that passes those checks isn't noticed, even if it brings back a wish or
-a confirmation that was withdrawn.
+An edit or a restored file that passes those checks isn't noticed. So a restored record can bring
+back a wish that was withdrawn. A ring that was called off comes back, with its confirmations, if
+all of its members' records are restored from that offer. Offers that an older version made have no
+ids, so two of those with the same members aren't told apart.

@@ -1,5 +1,6 @@
 // The rules for changing records. They use no files: a Group is the records that one command has
 // locked.
+import uuid { Uuid }
 import ./promises { could_be_ring, is_fair, nobody_moves, whole_ring_moves, would_strand }
 import ./resident { Name, Resident, Space }
 
@@ -46,7 +47,8 @@ fn are_free(members: [Resident]) -> Bool {
 
 fn are_ring(members: [Resident]) -> Bool {
   units = members.map(member => member.unit)
-  can_trade(members) and members.all(member => member.ring == units)
+  can_trade(members)
+    and members.all(member => member.ring == units and member.names_same_offer(members[0]))
 }
 
 // Whether there are several members, all different, who each want the next one's space.
@@ -97,14 +99,18 @@ spec fn Group.is_declined(self, actor: Int, action: Action) -> Bool {
 }
 
 // Holds the members in a ring, unless they're held already or can't trade. Returns whether it did.
-pub fn Group.offer(edit self) -> Bool {
+pub fn Group.offer(edit self, offer_id: Uuid) -> Bool {
   claim is_fair(old @members, @members) and nobody_moves(old @members, @members)
   claim result == could_be_ring(old @members)
 
   // Each member is put in the ring, or none is, and nothing else changes.
   claim every i, was in old @members {
     @members[i]
-      == if result { Resident { ..was, ring: @members.map(each => each.unit) } } else { was }
+      == if result {
+        Resident { ..was, ring: @members.map(each => each.unit), offer_id }
+      } else {
+        was
+      }
   }
 
   // A new ring starts with no confirmations, and takes nobody from another ring.
@@ -118,7 +124,7 @@ pub fn Group.offer(edit self) -> Bool {
 
   if not are_free(@members) or not can_trade(@members) { return false }
   ring = @members.map(member => member.unit)
-  @members = @members.map(member => Resident { ..member, ring })
+  @members = @members.map(member => Resident { ..member, ring, offer_id })
   true
 }
 
@@ -140,10 +146,11 @@ pub fn Group.apply(edit self, actor: Size, action: Action) {
     nobody_moves(old @members, @members)
   }
 
-  // Nobody is taken to have confirmed unless they did, in the ring that they're in.
+  // Nobody is taken to have confirmed unless they did, in the offer that they're in.
   claim every i in 0..@members.size {
     if @members[i].has_confirmed {
       @members[i].ring == (old @members)[i].ring
+        and @members[i].offer_id == (old @members)[i].offer_id
         and ((old @members)[i].has_confirmed or (i == actor and agrees))
     }
   }
@@ -197,6 +204,7 @@ pub fn Group.apply(edit self, actor: Size, action: Action) {
       @members[i].ring.is_empty() and not @members[i].has_confirmed
     } else {
       @members[i].ring == was.ring
+        and (was.ring.is_empty() or @members[i].offer_id == was.offer_id)
         and @members[i].has_confirmed == (was.has_confirmed or (i == actor and agrees))
     }
   }
@@ -308,11 +316,9 @@ fn completed(members: [Resident]) -> List<Resident> {
   }
 
   moved = List.filled_by(members.size, at => Resident {
-    ..members[at],
+    ..members[at].freed(),
     space: next_space(members, at),
     wishes: [],
-    ring: [],
-    has_confirmed: false,
     moved_from: members[at].space.name,
   })
 
@@ -333,7 +339,5 @@ proof fn rotation_is_permutation(before: [Space], after: [Space]) {
 
 // Frees all of a ring's members if one of them no longer wants their part. They keep their wishes.
 fn call_off_if_broken(edit members: List<Resident>) {
-  if not can_trade(members) {
-    members = members.map(member => Resident { ..member, ring: [], has_confirmed: false })
-  }
+  if not can_trade(members) { members = members.map(member => member.freed()) }
 }

@@ -584,3 +584,30 @@ test "a confirmation that's restored from an earlier offer moves nobody" with sc
     expect spaces() == "ABCDE"
   })
 }
+
+// 101 has confirmed a swap with 102, as that was saved before offers had ids.
+const old_101 = `{"unit":"101","space":{"name":"A","is_accessible":false},"needs_accessible":false,`
+  + `"wishes":["B"],"ring":["102","101"],"has_confirmed":true}`
+
+const old_102 = `{"unit":"102","space":{"name":"B","is_accessible":false},"needs_accessible":false,`
+  + `"wishes":["A"],"ring":["102","101"],"has_confirmed":false}`
+
+test "an offer that has no id keeps its confirmations, and completes" with scenarios {
+  with_complex(() => {
+    restore("101", old_101)
+    restore("102", old_102)
+    run_all(["post 101 C", "need 102 no"])
+    expect swapring("confirm 102 A")
+      == printed("102 has space A.\nMoved from B: the ring is complete.")
+    expect spaces() == "BACDE"
+  })
+}
+
+test "a confirmation of an offer that had no id doesn't count for a new one" with scenarios {
+  with_complex(() => {
+    run_all(["post 101 B", "post 102 A"])
+    restore("101", old_101)
+    expect swapring("confirm 102 A") == damaged("the records of 102's ring disagree")
+    expect spaces() == "ABCDE"
+  })
+}

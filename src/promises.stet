@@ -47,10 +47,12 @@ pub spec fn nobody_moves(was: [Resident], now: [Resident]) -> Bool {
   now.size == was.size and every i in 0..was.size { now[i].space == was[i].space }
 }
 
-// These are all the members of one ring, and each of them moves.
+// These are all the members of one offer of a ring, and each of them moves.
 pub spec fn whole_ring_moves(was: [Resident], now: [Resident]) -> Bool {
   now.size == was.size and every i in 0..was.size {
-    was[i].ring == was.map(each => each.unit) and now[i].space != was[i].space
+    was[i].ring == was.map(each => each.unit)
+      and was[i].offer_id == was[0].offer_id
+      and now[i].space != was[i].space
   }
 }
 

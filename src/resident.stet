@@ -1,5 +1,6 @@
 // What's known about one resident. The shared folder has one of these records for each.
 import json { Json }
+import uuid { Uuid }
 
 // A unit's name is part of a file's name, so this leaves room below the usual limit of 255 bytes.
 const max_name_bytes = 100
@@ -23,7 +24,8 @@ pub data Resident {
   needs_accessible: Bool,
   wishes: List<Name> = [],  // The spaces that they'd accept, in the order that they posted them.
   ring: List<Name> = [],  // The units in the ring that holds them, if any, in the ring's order.
-  has_confirmed: Bool = false,  // Whether they've agreed to their move in that ring.
+  offer_id: Uuid? = none,  // Which offer of that ring it is. Older versions' offers have no id.
+  has_confirmed: Bool = false,  // Whether they've agreed to their move in that offer.
   moved_from: Name? = none,  // Their old space, from when a ring completes until they next post.
 }
 
@@ -40,6 +42,15 @@ pub fn Resident.can_move_to(self, space: Space) -> Bool {
 
 pub fn Resident.wants(self, space: Space) -> Bool {
   @wishes.has(space.name) and @can_move_to(space)
+}
+
+pub fn Resident.names_same_offer(self, other: Resident) -> Bool {
+  @ring == other.ring and @offer_id == other.offer_id
+}
+
+// Their record once they're out of their ring.
+pub fn Resident.freed(self) -> Resident {
+  Resident { ..self, ring: [], offer_id: none, has_confirmed: false }
 }
 
 expect ["101동1203호", "B2-041", "7"].all(is_name)

@@ -13,11 +13,7 @@ const unit_count = 3
 // A record's file at one moment, and the number of the step that offered the ring that it names.
 data Version { text: Text, record: Resident, offer: Int? }
 
-data History {
-  now: List<Version>,
-  backups: List<Version>,
-  last_listable: List<Version>,  // The latest records in which no two had one space.
-}
+data History { now: List<Version>, backups: List<Version>, last_sound: List<Version> }
 
 fn read_version(unit: Int, offer: Int) -> Version {
   text = read_file("lot/residents/{unit}.json") else panic("every unit has a record")
@@ -33,17 +29,22 @@ fn is_listable(versions: [Version]) -> Bool {
   Set.of(versions.map(each => each.record.space.name)).size == unit_count
 }
 
+fn disagrees(versions: [Version], unit: Int) -> Bool {
+  members_of(versions, unit).any(member => member.offer != versions[unit].offer)
+}
+
 fn History.restore(edit self, backup: Version) {
   write_file("lot/residents/{backup.record.unit}.json", backup.text)
   @now[backup.record.unit.to_int() else panic("it's a position")] = backup
 }
 
-// Sometimes restores one record from a recent backup, or mends a folder that can't be listed.
+// Sometimes restores one record from a recent backup, or mends a damaged folder by hand.
 fn History.tamper(edit self, edit rng: random.Rng) {
-  if is_listable(@now) { @last_listable = @now }
+  is_sound = is_listable(@now) and every unit in 0..unit_count { not disagrees(@now, unit) }
+  if is_sound { @last_sound = @now }
   if rng.below(3) > 0 { return }
-  if not is_listable(@now) {
-    for backup in copy @last_listable { @restore(backup) }
+  if not is_sound and rng.below(2) == 0 {
+    for backup in copy @last_sound { @restore(backup) }
   } else if rng.choice(@backups.last_items(16)) is some(backup) {
     @restore(backup)
   }
@@ -87,8 +88,8 @@ test "the rules hold whichever records are restored" with scenarios {
   scenarios.run(swapring.main, autostart: false, files: [("roster.csv", roster)], () => {
     expect run_command("lot init roster.csv").exit_code == 0
     first = List.filled_by(unit_count, unit => read_version(unit, 0))
-    var history = History { now: first, backups: first, last_listable: first }
-    for step in 0..250 {
+    var history = History { now: first, backups: first, last_sound: first }
+    for step in 0..400 {
       history.tamper(edit rng)
       was = history.now
       actor = rng.below(unit_count)

@@ -1,5 +1,6 @@
 // Reads and changes records while other terminals do too. Each public function here locks what it
 // needs, and has let go by the time that it returns.
+import uuid
 import ./folder { Complex, Damaged, Entry, LockedFolder, SharedFolder }
 import ./group { Action, Group }
 import ./journal
@@ -80,17 +81,19 @@ fn try_offer(shared: SharedFolder, ring: [Name]) -> Bool {
   claim if succeeds { locks.are_all_released() }
 
   claim before save_changes(_, was, saved) {
-    are_current(was) and any Group.offer(offered) returned true { offered == saved }
+    are_current(was) and any Group.offer(offered, _) returned true { offered == saved }
   }
 
   claim if succeeds {
-    after Group.offer(_) returned true { result and save_changes returned _ }
+    after Group.offer(_, _) returned true { result and save_changes returned _ }
   }
 
   locked = journal.lock_settled(shared, ring)
   was = locked.read_records(ring)
   var now = Group.of(was) else return false  // Some of them have joined another ring.
-  if not now.offer() { return false }
+
+  // The id is random, since a count would go back when its file was restored.
+  if not now.offer(uuid.v4(Random.bytes(16))) { return false }
   save_changes(locked, was, now)
   true
 }
