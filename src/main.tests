@@ -291,8 +291,7 @@ test "records that disagree about a ring are reported" with scenarios {
     backup = read_file("lot/residents/102.json") else ""
     run_all(["post 102 A", "post 101 B"])
     write_file("lot/residents/102.json", backup)
-    expect swapring("show 101")
-      == stopped(3, "the folder is damaged: the records of 101's ring disagree")
+    expect swapring("show 101") == disagreeing("101")
   })
 }
 
@@ -512,7 +511,8 @@ test "a confirmation with no ring is reported, and doesn't keep a search going" 
 test "a record that's missing from its own ring is reported" with scenarios {
   with_ring(() => {
     alter_record("101", `["101",`, "[")
-    expect swapring("confirm 101 B") == damaged("101 isn't in its own ring")
+    expect swapring("confirm 101 B")
+      == damaged("101 isn't in its own ring. To leave it: withdraw 101")
   })
 }
 
@@ -580,7 +580,7 @@ test "a confirmation that's restored from an earlier offer moves nobody" with sc
     backup = back_up("101")
     run_all(["withdraw 102", "post 102 A"])
     restore("101", backup)
-    expect swapring("confirm 102 A") == damaged("the records of 102's ring disagree")
+    expect swapring("confirm 102 A") == disagreeing("102")
     expect spaces() == "ABCDE"
   })
 }
@@ -607,7 +607,50 @@ test "a confirmation of an offer that had no id doesn't count for a new one" wit
   with_complex(() => {
     run_all(["post 101 B", "post 102 A"])
     restore("101", old_101)
-    expect swapring("confirm 102 A") == damaged("the records of 102's ring disagree")
+    expect swapring("confirm 102 A") == disagreeing("102")
     expect spaces() == "ABCDE"
+  })
+}
+
+fn disagreeing(unit: Str) -> CommandResult {
+  damaged("the records of {unit}'s ring disagree. To leave it: withdraw {unit}")
+}
+
+// 102 and 103 name a ring that 103 has confirmed, but 101's record is from before its offer.
+fn with_disagreeing_ring(scene: fn()) {
+  with_complex(() => {
+    run_all(["post 101 B"])
+    backup = back_up("101")
+    run_all(["post 102 C", "post 103 A", "confirm 103 A"])
+    restore("101", backup)
+    scene()
+  })
+}
+
+test "withdrawing all wishes frees the members of a ring that disagrees" with scenarios {
+  with_disagreeing_ring(() => {
+    expect swapring("withdraw 102") == printed("102 has space B.\nNo wishes.")
+    expect swapring("show 103") == printed("103 has space C.\nWishes: A\nNo ring yet.")
+
+    run_all(["post 102 C", "confirm 101 B", "confirm 102 C"])
+    expect spaces() == "ABCDE"
+    run_all(["confirm 103 A"])
+    expect spaces() == "BCADE"
+  })
+}
+
+test "other commands stop at a ring that disagrees, and say how to leave it" with scenarios {
+  with_disagreeing_ring(() => {
+    record = back_up("102")
+    command = each(
+      "show 102",
+      "post 102 E",
+      "search 102",
+      "confirm 102 C",
+      "withdraw 102 C",
+      "need 102 yes",
+    )
+    expect swapring(command) == disagreeing("102")
+    expect back_up("102") == record
   })
 }
