@@ -83,6 +83,32 @@ fn check_moves(was: [Version], now: [Version], actor: Int, command: Str) {
   }
 }
 
+// Nobody is held against their will, unless their ring may have completed.
+fn check_withdrawal(was: [Version], now: [Version], actor: Int, outcome: CommandResult) {
+  own = was[actor]
+  if own.record.moved_from is not none {
+    expect outcome.exit_code == 1 and now == was
+    return
+  }
+
+  if disagrees(was, actor) and not is_listable(was) {
+    expect outcome.exit_code == 3 and now == was
+    return
+  }
+
+  expect outcome
+    == CommandResult { stdout: "{actor} has space {own.record.space.name}.\nNo wishes.\n" }
+  for unit, before in was {
+    var expected = copy before.record
+    if unit == actor { expected.wishes.clear() }
+    if before.offer == own.offer {
+      expected = Resident { ..expected, ring: [], offer_id: none, has_confirmed: false }
+    }
+
+    expect now[unit].record == expected
+  }
+}
+
 test "the rules hold whichever records are restored" with scenarios {
   var rng = random.new(u64(each(0..12)))
   scenarios.run(swapring.main, autostart: false, files: [("roster.csv", roster)], () => {
@@ -94,8 +120,9 @@ test "the rules hold whichever records are restored" with scenarios {
       was = history.now
       actor = rng.below(unit_count)
       command = history.draw_command(actor, edit rng)
-      _ = history.run(command, step)
+      outcome = history.run(command, step)
       check_moves(was, history.now, actor, command)
+      if command.starts_with("withdraw") { check_withdrawal(was, history.now, actor, outcome) }
     }
 
     // Otherwise this history would show little.
