@@ -12,6 +12,7 @@ None.
 5. If I'm told that my withdrawal worked, I don't move. If the ring completed first, I'm told so.
 6. If I need an accessible space and have one, I'm never left without one.
 7. Terminals never wait for each other forever, and a dead one holds nobody up.
+8. Withdrawing from a ring that disagrees moves nobody, and ends no other ring.
 
 ## Other rules
 - The terminal is trusted to name the resident who is using it.
@@ -40,6 +41,13 @@ None.
   typed as the roster has it, and no two units or spaces there may differ only in case.
 - Records from different offers disagree, even if the members are the same. Two offers from before
   offers had ids aren't told apart. Such a ring keeps its confirmations, and can complete.
+- In a ring whose records disagree, `withdraw UNIT` with no spaces gives its usual answer. It clears
+  that resident's wishes, and frees every member whose record names the same offer. They keep their
+  wishes and lose their confirmations, and no other record changes. It exits with 3 if there's also
+  damage that stops `list`, since the ring may have completed. The resident's other commands exit
+  with 3, and suggest it. Any other damage is mended by hand.
+- A ring also disagrees if a member wouldn't take the space that it offers, or if a record's list of
+  members leaves out its own unit, repeats one or has an unknown one.
 - A damaged record stops the commands that read it, which include every search, list and
   confirmation. A damaged journal entry stops them all.
 - If two records hold one space, or a record's space isn't as the roster had it, every search, list

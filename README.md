@@ -85,12 +85,17 @@ two commands hold one record. If one record is restored alone, it may hold a spa
 has by now. Then every list, search and confirmation exits with 3 and names both units, so nobody
 moves until the files are mended by hand.
 
+A restored record may also disagree with the others in a ring, as when it's from before their offer
+or from an earlier one. Those members' commands exit with 3, except for `withdraw UNIT` with no
+spaces. That clears the resident's wishes, and frees each member whose record names the same offer.
+It too exits with 3 while `list` does, since the ring may have completed.
+
 ## What's proved, and what's tested
 
 Proved, for every roster that's accepted:
 - No unit or space is in it twice.
 
-Proved, for every change that's worked out from the records that a command has read:
+Proved, for every change that's worked out from the records that a command has read, if they agree:
 - Its residents have the same spaces between them afterward, one each.
 - Each keeps their own space or gets one that they wished for.
 - A post that isn't refused adds all of its wishes, and nothing else adds any. A withdrawal that
@@ -108,12 +113,16 @@ Proved, for every change that's worked out from the records that a command has r
   space, a post that would lose a needed accessible space, a withdrawal between a move and the next
   post, and a confirmation of a space that's neither offered nor just moved to.
 
+Proved, for a withdrawal from a ring whose records disagree:
+- It moves nobody. Of the members' records that it reads, it frees just those that name the same
+  offer, clears just that resident's wishes, and changes nothing else.
+
 Proved, of the locks that each command takes and the calls that it makes to the disk:
 - After `init`, it writes a record only while it holds that record's lock. It reads the records for
   a change, or for a list, under their locks too, and keeps them from that read through the write.
   A search reads without locks, but its ring is read again under them.
-- It starts no move, and makes no list, until it has read every unit's record and found that each
-  has a different one of the roster's spaces.
+- It starts no move, makes no list, and frees nobody from a ring that disagrees, until it has read
+  every unit's record and found that each has a different one of the roster's spaces.
 - It holds one set of locks at a time, and takes each set in rising order or in one step.
 - Before it reads those records, it finishes each change to them that it found in the journal.
 - A change goes in one journal entry, which has every record that changed and none that differs from
@@ -130,7 +139,8 @@ Only tested:
 - That terminals never wait for each other forever, though the order of their locks is proved.
 - That `init` writes the roster's records, that each record is read from the file that it was saved
   in, and that every entry in the journal is found.
-- That each offer gets a new id, by random histories in which single records are restored.
+- That each offer gets a new id, and that a member can always withdraw from a ring that disagrees
+  unless `list` stops too. Random histories restore single records.
 - That the search finds the shortest ring, against a search of every ring.
 - That no command takes much longer than a list, even with wishes for every space.
 - Reading the command line and printing the answers. Random histories of commands are compared with

@@ -1,7 +1,9 @@
 // The rules for changing records. They use no files: a Group is the records that one command has
 // locked.
 import uuid { Uuid }
-import ./promises { could_be_ring, is_fair, nobody_moves, whole_ring_moves, would_strand }
+import ./promises {
+  could_be_ring, ends_only_own_offer, is_fair, nobody_moves, whole_ring_moves, would_strand,
+}
 import ./resident { Name, Resident, Space }
 
 // What one resident can ask for.
@@ -37,7 +39,7 @@ pub fn Group.of(take members: List<Resident>) -> Group? {
   if are_free(members) or are_ring(members) { Group { members } } else { none }
 }
 
-fn are_different(members: [Resident]) -> Bool {
+pub fn are_different(members: [Resident]) -> Bool {
   every i in 0..members.size, j in 0..i { members[i].unit != members[j].unit }
 }
 
@@ -340,4 +342,18 @@ proof fn rotation_is_permutation(before: [Space], after: [Space]) {
 // Frees all of a ring's members if one of them no longer wants their part. They keep their wishes.
 fn call_off_if_broken(edit members: List<Resident>) {
   if not can_trade(members) { members = members.map(member => member.freed()) }
+}
+
+// Withdraws all of one member's wishes, from records that disagree and so can't be a Group.
+pub fn after_leaving(members: [Resident], actor: Size) -> List<Resident> {
+  require actor < members.size and are_different(members)
+  claim is_fair(members, result) and nobody_moves(members, result)
+  claim ends_only_own_offer(members, result, members[actor])
+
+  var freed = members.map(member => {
+    if member.names_same_offer(members[actor]) { member.freed() } else { member }
+  })
+
+  freed[actor].wishes.clear()
+  freed
 }

@@ -23,17 +23,18 @@ claim never uses journal.commit except [
 ]
 
 // Every change starts from current records.
-claim before store.save_changes(_, was, _) inside store.act, store.try_offer {
+claim before store.save_changes(_, was, _) inside store.act, store.try_leave, store.try_offer {
   store.are_current(was)
 }
 
-claim before LockedFolder.read_records(_, units) inside store.act, store.try_offer, store.snapshot {
-  journal.are_settled(units)
-}
+claim before LockedFolder.read_records(_, units) inside store.act,
+  store.try_leave,
+  store.try_offer,
+  store.snapshot { journal.are_settled(units) }
 
 // Nobody moves until the command has found that every resident has a space of their own.
 claim before store.save_changes(_, was, now) {
-  nobody_moves(was, now.members) or store.has_checked_everyone()
+  nobody_moves(was, now) or store.has_checked_everyone()
 }
 
 // A command holds one set of locks at a time, or two commands could wait for each other.
@@ -118,9 +119,13 @@ fn search(shared: SharedFolder, unit: Name) {
 }
 
 fn withdraw(shared: SharedFolder, unit: Name, spaces: [Name]) {
+  if spaces.is_empty() {
+    return Console.print(report.status(store.withdraw_all(shared, unit), unit))
+  }
+
   // A mistyped name is refused, or it would look like a withdrawal that had worked.
   _ = shared.spaces(spaces)
-  act(shared, unit, if spaces.is_empty() { :withdraw_all } else { :withdraw(spaces) })
+  act(shared, unit, :withdraw(spaces))
 }
 
 fn act(shared: SharedFolder, unit: Name, action: Action) {
@@ -141,6 +146,8 @@ fn main() -> u8 {
       locks.Busy(_) => stop(:busy, "another terminal is busy with these records, so try again")
       roster.Invalid(e) => stop(:misused, "the roster can't be used: {e.reason}")
       folder.Damaged(e) => stop(:failed, "the folder is damaged: {e.reason}")
+      store.Disagreement(e) =>
+        stop(:failed, "the folder is damaged: {report.disagreement(e.record)}")
       journal.InDoubt(e) => stop(:failed, "{e.cause}. Use show to see whether the change was made")
       error.Error(e) if e.code == "exists" => stop(:refused, "that folder exists already")
       error.Error(e) => stop(:failed, "{e}")

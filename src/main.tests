@@ -654,3 +654,75 @@ test "other commands stop at a ring that disagrees, and say how to leave it" wit
     expect back_up("102") == record
   })
 }
+
+test "leaving a ring that disagrees doesn't touch a member's new ring" with scenarios {
+  with_disagreeing_ring(() => {
+    run_all(["post 101 E", "post 105 A", "confirm 101 E", "withdraw 102", "confirm 105 A"])
+    expect spaces() == "EBCDA"
+  })
+}
+
+test "each offer of a ring that disagrees is left separately" with scenarios {
+  with_complex(() => {
+    run_all(["post 101 B", "post 102 A"])
+    restore("101", old_101)
+    expect swapring("withdraw 102") == printed("102 has space B.\nNo wishes.")
+    expect back_up("101") == old_101
+    expect swapring("withdraw 101") == printed("101 has space A.\nNo wishes.")
+  })
+}
+
+test "nobody is told that they've withdrawn from a ring that may have completed" with scenarios {
+  with_complex(() => {
+    run_all(["post 101 B", "post 102 A", "confirm 101 B", "confirm 102 A", "post 101 C"])
+    restore("102", old_102)
+    expect swapring("withdraw 102") == damaged("101 and 102 both have space B")
+    expect back_up("102") == old_102
+  })
+}
+
+// Slips in editing 101's record by hand, each of which makes its ring disagree.
+table Slip      | from: Str       | to: Str {
+  no_wish       | `["B"]`         | "[]"
+  not_a_member  | `["101",`       | "["
+  unknown_unit  | `"103"]`        | `"999"]`
+  repeated_unit | `"103"]`        | `"103","101"]`
+  alone         | `,"102","103"]` | "]"
+}
+
+test "a ring that disagrees after a slip in editing can be left too" with scenarios {
+  with_ring(() => {
+    slip = each(Slip.all)
+    alter_record("101", slip.from, slip.to)
+    expect swapring("withdraw 101") == printed("101 has space A.\nNo wishes.")
+    expect swapring("withdraw 102") == printed("102 has space B.\nNo wishes.")
+    expect not is_in_ring("103") and spaces() == "ABCDE"
+  })
+}
+
+test "whatever fails, a ring that disagrees frees all of its members or none" with scenarios {
+  with_disagreeing_ring(() => check_all_or_nothing("lot withdraw 102", reads: show_members))
+}
+
+test "leaving a ring that disagrees and any other command take turns" with scenarios {
+  with_disagreeing_ring(() => {
+    leave = "lot withdraw 102"
+    other = each("lot withdraw 102", "lot withdraw 103", "lot need 101 yes", "lot list")
+    (first, second) = each((leave, other), (other, leave))
+    check_concurrent(first, second, reads: show_members, busy: ["is busy"])
+  })
+}
+
+test "someone who is freed and offered a new ring as they leave is out of that too" with scenarios {
+  with_disagreeing_ring(() => {
+    simulate(
+      only: [],
+      () => tasks.all(
+        () => run_all(["withdraw 102"]),
+        () => run_all(["withdraw 103", "post 103 B"]),
+      ),
+    )
+    expect swapring("show 102") == printed("102 has space B.\nNo wishes.")
+    expect swapring("show 103") == printed("103 has space C.\nWishes: B\nNo ring yet.")
+  })
+}

@@ -56,6 +56,19 @@ pub spec fn whole_ring_moves(was: [Resident], now: [Resident]) -> Bool {
   }
 }
 
+// The leaver has no wishes, everyone who named the same offer is free, and nothing else changes.
+pub spec fn ends_only_own_offer(was: [Resident], now: [Resident], leaver: Resident) -> Bool {
+  now.size == was.size and every i, before in was {
+    if before.unit == leaver.unit {
+      now[i] == Resident { ..before, wishes: [], ring: [], offer_id: none, has_confirmed: false }
+    } else if before.ring == leaver.ring and before.offer_id == leaver.offer_id {
+      now[i] == Resident { ..before, ring: [], offer_id: none, has_confirmed: false }
+    } else {
+      now[i] == before
+    }
+  }
+}
+
 // If each written record replaces its unit's, then `was` becomes `now`, and nothing else changes.
 pub spec fn is_whole_change(written: [Resident], was: [Resident], now: [Resident]) -> Bool {
   now.size == was.size

@@ -48,3 +48,14 @@ pub fn refusal(reason: Refusal) -> Text {
     :too_late(space) => "too late: your ring is complete, and your space is now {space}"
   }
 }
+
+pub fn disagreement(record: Resident) -> Text {
+  unit = record.unit
+  problem = if record.ring.has(unit) {
+    "the records of {unit}'s ring disagree"
+  } else {
+    "{unit} isn't in its own ring"
+  }
+
+  "{problem}. To leave it: withdraw {unit}"
+}

@@ -1,17 +1,20 @@
 // Reads and changes records while other terminals do too. Each public function here locks what it
 // needs, and has let go by the time that it returns.
 import uuid
-import ./folder { Complex, Damaged, Entry, LockedFolder, SharedFolder }
+import ./folder { Complex, Entry, LockedFolder, SharedFolder }
 import ./group { Action, Group }
 import ./journal
 import ./locks
-import ./promises { have_own_spaces, is_fair, is_whole_change }
+import ./promises { ends_only_own_offer, have_own_spaces, is_fair, is_whole_change }
 import ./resident { Name, Resident }
 import ./search
 
+// This record names a ring whose members' records don't fit it.
+pub data Disagreement { record: Resident }
+
 // Carries out one resident's action, and returns their group as it then is.
 pub fn act(shared: SharedFolder, unit: Name, action: Action) -> Group {
-  claim if succeeds { locks.are_all_released() }
+  claim locks.are_all_released()
 
   claim before Group.apply(applied_to, actor, asked) {
     asked == action
@@ -21,10 +24,10 @@ pub fn act(shared: SharedFolder, unit: Name, action: Action) -> Group {
 
   // What's saved is what the action made, and the resident is only told of it once it's saved.
   claim before save_changes(_, was, saved) {
-    are_current(was) and any Group.apply(applied, _, _) returned _ { applied == saved }
+    are_current(was) and any Group.apply(applied, _, _) returned _ { applied.members == saved }
   }
 
-  claim if succeeds { save_changes(_, _, result) returned _ }
+  claim if succeeds { save_changes(_, _, result.members) returned _ }
 
   // A ring's own records can't show that one of its spaces is someone else's.
   if action is :confirm(_) { _ = checked_records(shared) }
@@ -36,20 +39,62 @@ pub fn act(shared: SharedFolder, unit: Name, action: Action) -> Group {
     invariant units.has(unit)
 
     locked = journal.lock_settled(shared, units)
-    ring = locked.read_record(unit).ring
-    needed: List<Name> = if ring.is_empty() { [unit] } else { ring }
-    actor = needed.find(unit) else fail Damaged { reason: "{unit} isn't in its own ring" }
+    record = locked.read_record(unit)
+    needed = group_units(shared.complex, record)
     if needed != units {
       units = needed
       continue
     }
 
     was = locked.read_records(units)
-    var now = Group.of(was) else fail Damaged { reason: "the records of {unit}'s ring disagree" }
+    var now = Group.of(was) else fail Disagreement { record }
+    actor = units.find(unit) else panic("a unit is in its own group")
     now.apply(actor, action)
-    save_changes(locked, was, now)
+    save_changes(locked, was, now.members)
     return now
   }
+}
+
+// The units whose records have to agree with this one. They're its ring's, unless it has none or
+// that has been damaged.
+fn group_units(complex: Complex, record: Resident) -> List<Name> {
+  claim result.has(record.unit)
+  claim every i in 0..result.size, j in 0..i { result[i] != result[j] }
+
+  members = Set.of(record.ring.filter(unit => complex.units.has(unit))).keys()
+  if members.has(record.unit) { members } else { [record.unit] }
+}
+
+// Withdraws all of a resident's wishes. Unlike `act`, it works in a ring whose records disagree.
+pub fn withdraw_all(shared: SharedFolder, unit: Name) -> Group {
+  loop {
+    return act(shared, unit, :withdraw_all) catch Disagreement(found) {
+      try_leave(shared, found.record) else continue
+    }
+  }
+}
+
+// Takes the resident out of a ring whose records disagree. Returns none if another terminal has
+// changed their record, or the ring has been mended, since it was read.
+fn try_leave(shared: SharedFolder, record: Resident) -> Group? {
+  claim if succeeds { locks.are_all_released() }
+  claim before save_changes(_, was, saved) {
+    has_checked_everyone() and was.has(record) and ends_only_own_offer(was, saved, record)
+  }
+
+  claim if succeeds and result is not none { save_changes returned _ }
+
+  // If two records have one space, the ring may have completed before one of them was restored.
+  _ = checked_records(shared)
+
+  units = group_units(shared.complex, record)
+  locked = journal.lock_settled(shared, units)
+  was = locked.read_records(units)
+  actor = try was.find(record)
+  if Group.of(was) is not none { return none }
+  now = group.after_leaving(was, actor)
+  save_changes(locked, was, now)
+  Group.of([now[actor]]) else panic("one free resident is a group")
 }
 
 // Searches for a ring that the unit can be in, and holds its members in it.
@@ -81,7 +126,7 @@ fn try_offer(shared: SharedFolder, ring: [Name]) -> Bool {
   claim if succeeds { locks.are_all_released() }
 
   claim before save_changes(_, was, saved) {
-    are_current(was) and any Group.offer(offered, _) returned true { offered == saved }
+    are_current(was) and any Group.offer(offered, _) returned true { offered.members == saved }
   }
 
   claim if succeeds {
@@ -94,7 +139,7 @@ fn try_offer(shared: SharedFolder, ring: [Name]) -> Bool {
 
   // The id is random, since a count would go back when its file was restored.
   if not now.offer(uuid.v4(Random.bytes(16))) { return false }
-  save_changes(locked, was, now)
+  save_changes(locked, was, now.members)
   true
 }
 
@@ -113,15 +158,15 @@ pub spec fn has_checked_everyone() -> Bool {
   }
 }
 
-fn save_changes(locked: LockedFolder, was: [Resident], now: Group) {
+fn save_changes(locked: LockedFolder, was: [Resident], now: [Resident]) {
   proved require locked.holds_all(was)
-  proved require is_fair(was, now.members)
+  proved require is_fair(was, now) and group.are_different(now)
 
   // The whole change goes in one entry, which has nothing else.
-  claim before journal.commit(_, entry) { is_whole_change(entry.records, was, now.members) }
-  claim if succeeds { now.members == was or journal.commit returned _ }
+  claim before journal.commit(_, entry) { is_whole_change(entry.records, was, now) }
+  claim if succeeds { now == was or journal.commit returned _ }
 
-  records = now.members.filter(member => not was.has(member))
+  records = now.filter(member => not was.has(member))
   if not records.is_empty() { journal.commit(locked, Entry { records }) }
 }
 
