@@ -726,3 +726,20 @@ test "someone who is freed and offered a new ring as they leave is out of that t
     expect swapring("show 103") == printed("103 has space C.\nWishes: B\nNo ring yet.")
   })
 }
+
+test "list warns of each unit whose record names a ring that disagrees" with scenarios {
+  with_disagreeing_ring(() => {
+    run_all(["post 101 E", "post 105 A"])
+    expect swapring("list") == CommandResult {
+      stdout: first_roster,
+      stderr: """
+        swapring: warning: the records of 102's ring disagree. To leave it: withdraw 102
+        swapring: warning: the records of 103's ring disagree. To leave it: withdraw 103
+
+        """,
+    }
+
+    run_all(["withdraw 103"])
+    expect swapring("list") == CommandResult { stdout: first_roster }
+  })
+}
