@@ -690,10 +690,12 @@ table Slip      | from: Str       | to: Str {
   alone         | `,"102","103"]` | "]"
 }
 
-test "a ring that disagrees after a slip in editing can be left too" with scenarios {
+test "a ring that disagrees after a slip in editing is listed, and can be left" with scenarios {
   with_ring(() => {
     slip = each(Slip.all)
     alter_record("101", slip.from, slip.to)
+    warnings = swapring("list").stderr
+    expect ["101", "102", "103"].all(unit => warnings.contains("withdraw {unit}\n"))
     expect swapring("withdraw 101") == printed("101 has space A.\nNo wishes.")
     expect swapring("withdraw 102") == printed("102 has space B.\nNo wishes.")
     expect not is_in_ring("103") and spaces() == "ABCDE"
@@ -741,5 +743,17 @@ test "list warns of each unit whose record names a ring that disagrees" with sce
 
     run_all(["withdraw 103"])
     expect swapring("list") == CommandResult { stdout: first_roster }
+  })
+}
+
+test "whatever fails as a ring ends and another starts, list doesn't warn" with scenarios {
+  with_last_to_confirm(() => {
+    run_all(["post 105 A C"])
+    ending = each("confirm 103 A", "withdraw 101")
+    (_, listed) = simulate(
+      () => tasks.all(() => (swapring(ending), swapring("post 103 E")), () => swapring("list"))
+    )
+    expect not listed.stderr.contains("warning")
+    expect swapring("list").stderr == ""
   })
 }

@@ -1,7 +1,7 @@
 // Runs long random histories through the real main, and through a plain model that has no files,
 // locks or groups. Unit n is called Un and starts with space Sn.
 import random
-import server/scenarios { run_command }
+import server/scenarios { CommandResult, run_command }
 import ./main as swapring
 
 const unit_count = 6
@@ -172,7 +172,7 @@ test "the program agrees with the model" with scenarios {
       expect outcome.exit_code == if is_accepted { 0 } else { 1 }
       expect outcome.stdout.trim_prefix("Posted.\n")
         == if is_accepted { model.status(who) } else { "" }
-      expect run_command("lot list").stdout == model.roster()
+      expect run_command("lot list") == CommandResult { stdout: model.roster() }
       if model.people.map(person => person.space) != spaces_before { moves += 1 }
     }
 

@@ -109,6 +109,18 @@ fn check_withdrawal(was: [Version], now: [Version], actor: Int, outcome: Command
   }
 }
 
+// A list warns of just those whose ring disagrees.
+fn check_list(versions: [Version]) {
+  listed = run_command("lot list")
+  expect listed.exit_code == if is_listable(versions) { 0 } else { 3 }
+  if listed.exit_code == 0 {
+    held = List.filled_by(unit_count, unit => unit).filter(unit => disagrees(versions, unit))
+    expect listed.stderr.lines()
+        .map(line => line.words().last()?.to_int() else panic("it ends with a unit"))
+      == held
+  }
+}
+
 test "the rules hold whichever records are restored" with scenarios {
   var rng = random.new(u64(each(0..12)))
   scenarios.run(swapring.main, autostart: false, files: [("roster.csv", roster)], () => {
@@ -117,6 +129,7 @@ test "the rules hold whichever records are restored" with scenarios {
     var history = History { now: first, backups: first, last_sound: first }
     for step in 0..400 {
       history.tamper(edit rng)
+      check_list(history.now)
       was = history.now
       actor = rng.below(unit_count)
       command = history.draw_command(actor, edit rng)

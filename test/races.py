@@ -26,7 +26,7 @@ def finish(process):
 def run(folder, *words):
     process = start(folder, PATIENT, *words)
     output, errors = process.communicate()
-    assert process.returncode == 0, (words, errors)
+    assert process.returncode == 0 and not errors, (words, errors)
     return output
 
 
