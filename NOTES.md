@@ -46,6 +46,8 @@ None.
   wishes and lose their confirmations, and no other record changes. It exits with 3 if there's also
   damage that stops `list`, since the ring may have completed. The resident's other commands exit
   with 3, and suggest it. Any other damage is mended by hand.
+- `list` warns on standard error, in one line for each unit whose record names a ring that disagrees.
+  It still prints the list, and exits with 0. A sound folder never gets a warning.
 - A ring also disagrees if a member wouldn't take the space that it offers, or if a record's list of
   members leaves out its own unit, repeats one or has an unknown one.
 - A damaged record stops the commands that read it, which include every search, list and

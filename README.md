@@ -54,7 +54,7 @@ swapring lot list
 | `withdraw UNIT [SPACE...]` | Takes back those wishes, or all. Withdrawing the offered space calls the ring off |
 | `need UNIT yes`, `need UNIT no` | Says whether the resident needs an accessible space |
 | `show UNIT` | Prints the resident's space, wishes and ring |
-| `list` | Prints who has which space, in the roster's format |
+| `list` | Prints who has which space, in the roster's format. Warns on standard error of each unit whose ring's records disagree |
 
 | Exit code | Meaning |
 |-|-|
@@ -141,6 +141,7 @@ Only tested:
   in, and that every entry in the journal is found.
 - That each offer gets a new id, and that a member can always withdraw from a ring that disagrees
   unless `list` stops too. Random histories restore single records.
+- That `list` warns of just the units whose rings disagree, and of none during races or after kills.
 - That the search finds the shortest ring, against a search of every ring.
 - That no command takes much longer than a list, even with wishes for every space.
 - Reading the command line and printing the answers. Random histories of commands are compared with
@@ -148,7 +149,7 @@ Only tested:
 
 Checked at run time:
 - That each file can be read as what it should be, and that the records of a ring agree whenever a
-  member acts or looks.
+  member acts or looks, and on every list.
 - On every list, search and confirmation, that each record has a different one of the roster's
   spaces. That check is proved to refuse just the records that don't.
 

@@ -344,6 +344,22 @@ fn call_off_if_broken(edit members: List<Resident>) {
   if not can_trade(members) { members = members.map(member => member.freed()) }
 }
 
+// Of all the records at one moment, returns those that name a ring whose records disagree.
+pub fn disagreeing_records(records: [Resident]) -> List<Resident> {
+  var positions = Map<Name, Size>()
+  for at, record in records { positions[record.unit] = at }
+
+  // Each ring is tried once, as its first member has it.
+  var agreeing = Set<Name>()
+  for record in records {
+    if record.ring.first() != record.unit { continue }
+    members = record.ring.filter_map(unit => positions.get(unit)).map(at => records[at])
+    if Group.of(members) is not none { agreeing.extend(record.ring) }
+  }
+
+  records.filter(record => not record.ring.is_empty() and not agreeing.has(record.unit))
+}
+
 // Withdraws all of one member's wishes, from records that disagree and so can't be a Group.
 pub fn after_leaving(members: [Resident], actor: Size) -> List<Resident> {
   require actor < members.size and are_different(members)

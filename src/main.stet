@@ -92,7 +92,7 @@ fn run(options: Options) {
     :withdraw(unit, spaces) => withdraw(open(options), unit, spaces)
     :need(unit, answer) => act(open(options), unit, :set_need(answer is :yes))
     :show(unit) => act(open(options), unit, :look)
-    :list => io.write_stdout(roster.format(store.snapshot(open(options))))
+    :list => list(open(options))
   }
 }
 
@@ -130,6 +130,14 @@ fn withdraw(shared: SharedFolder, unit: Name, spaces: [Name]) {
 
 fn act(shared: SharedFolder, unit: Name, action: Action) {
   Console.print(report.status(store.act(shared, unit, action), unit))
+}
+
+fn list(shared: SharedFolder) {
+  records = store.snapshot(shared)
+  io.write_stdout(roster.format(records))
+  for record in group.disagreeing_records(records) {
+    io.print_error("swapring: warning: {report.disagreement(record)}")
+  }
 }
 
 fn stop(exit: Exit, message: Str) -> u8 {
