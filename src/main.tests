@@ -757,3 +757,34 @@ test "whatever fails as a ring ends and another starts, list doesn't warn" with 
     expect swapring("list").stderr == ""
   })
 }
+
+// 101 confirmed and left, and has since been moved from A to B.
+fn with_untold_move(scene: fn()) {
+  with_last_to_confirm(() => {
+    run_all(["confirm 103 A"])
+    scene()
+  })
+}
+
+const told_and_posted = "Moved from A to B: the ring is complete.\nPosted.\n"
+
+test "the first accepted post after a move tells of it" with scenarios {
+  with_untold_move(() => {
+    expect swapring("post 101 B") == stopped(1, "B is your own space")
+    expect swapring("post 101 Z") == stopped(1, "there's no space Z")
+    run_all(["need 101 no", "show 101"])
+
+    status = "101 has space B.\nWishes: C\nNo ring yet."
+    expect swapring("post 101 C") == printed("{told_and_posted}{status}")
+    expect swapring("post 101 C") == printed("Posted.\n{status}")
+    expect swapring("withdraw 101") == printed("101 has space B.\nNo wishes.")
+  })
+}
+
+test "a post tells of a move even if its search then fails" with scenarios {
+  with_untold_move(() => {
+    write_file("lot/residents/105.json", "")
+    posted = swapring("post 101 C")
+    expect posted.exit_code == 3 and posted.stdout == told_and_posted
+  })
+}
