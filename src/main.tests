@@ -788,3 +788,13 @@ test "a post tells of a move even if its search then fails" with scenarios {
     expect posted.exit_code == 3 and posted.stdout == told_and_posted
   })
 }
+
+test "when posts race the last confirmation, just one post tells of the move" with scenarios {
+  with_last_to_confirm(() => {
+    commands = ["confirm 103 A", "post 101 E", "post 101 D"]
+    raced = simulate(only: [], () => tasks.map_index(3, i => swapring(commands[i])))
+    answers = raced + [swapring("post 101 E")]
+    expect answers.all(answer => answer.exit_code == 0)
+    expect answers.count(answer => answer.stdout.starts_with(told_and_posted)) == 1
+  })
+}

@@ -135,6 +135,12 @@ fn Model.status(self, who: Int) -> Text {
   text
 }
 
+// What a post that's accepted now would print before the status.
+fn Model.post_receipt(self, who: Int) -> Text {
+  left = @people[who].left else return "Posted.\n"
+  "Moved from S{left} to S{@people[who].space}: the ring is complete.\nPosted.\n"
+}
+
 // Takes one step in the model. Returns its command, and whether that's accepted.
 fn Model.step(edit self, who: Int, edit rng: random.Rng) -> (Text, Bool) {
   space = rng.below(unit_count)
@@ -167,11 +173,12 @@ test "the program agrees with the model" with scenarios {
     for _ in 0..150 {
       spaces_before = model.people.map(person => person.space)
       who = rng.below(unit_count)
+      receipt = model.post_receipt(who)
       (command, is_accepted) = model.step(who, edit rng)
       outcome = run_command("lot {command}")
       expect outcome.exit_code == if is_accepted { 0 } else { 1 }
-      expect outcome.stdout.trim_prefix("Posted.\n")
-        == if is_accepted { model.status(who) } else { "" }
+      opening = if command.starts_with("post") { receipt } else { "" }
+      expect outcome.stdout == if is_accepted { opening + model.status(who) } else { "" }
       expect run_command("lot list") == CommandResult { stdout: model.roster() }
       if model.people.map(person => person.space) != spaces_before { moves += 1 }
     }
