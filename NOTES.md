@@ -13,6 +13,8 @@ None.
 6. If I need an accessible space and have one, I'm never left without one.
 7. Terminals never wait for each other forever, and a dead one holds nobody up.
 8. Withdrawing from a ring that disagrees moves nobody, and ends no other ring.
+9. A post never clears the news of my move without printing it, unless it's killed or its output or
+   disk fails.
 
 ## Other rules
 - The terminal is trusted to name the resident who is using it.
@@ -35,6 +37,9 @@ None.
 - A completed ring clears its members' wishes. Until they post again, their withdrawals are refused
   as too late, and repeating their confirmation is harmless.
 - A post or a new need after a move is accepted, with no acknowledgment.
+- The first accepted post after a move prints `Moved from A to B: the ring is complete.` just before
+  `Posted.`, with bare space names, even if its search then fails. Later posts don't, and withdrawals
+  work again. A refused post doesn't use it up.
 - Withdrawing a space that isn't wished for does nothing, but naming one's own space or an unknown
   one is refused.
 - A name is 1 to 100 bytes of Hangul syllables, Latin letters, digits and inner hyphens. It has to be

@@ -65,7 +65,8 @@ swapring lot list
 | 4 | Another terminal held the records for all of `--wait`, which is 10s by default. Try again |
 | 101, 141 | The answer couldn't be printed, though a change may have been made. `list` gives 3 for that |
 
-Once `post` has printed `Posted.`, the wishes are saved, even if its search then fails.
+Once `post` has printed `Posted.`, the wishes are saved, even if its search then fails. The first post
+after a move tells of it just before that, as in `Moved from A to B: the ring is complete.`
 
 ## Sharing the folder
 
@@ -129,6 +130,8 @@ Proved, of the locks that each command takes and the calls that it makes to the 
   what was worked out. A change only succeeds once that entry has been written out.
 - No record is written before its entry is saved, and the entry isn't removed until every one of its
   records has been saved. Each of those saves is durable, and has the JSON of that record or entry.
+- A post whose save succeeds prints its receipt, even if its search fails. That's made from the record
+  that the post replaced, which has any news of a move. The receipt's words are only tested.
 
 Those proofs are about one command at a time. They stop at the kernel's locks and the library's
 saves, and don't describe a crash or another process.

@@ -108,8 +108,15 @@ fn init(path: Path, roster_file: Path) {
 // The wishes are saved before the search. So if two people post the last wishes of a ring at the
 // same time, at least one of their searches sees it.
 fn post(shared: SharedFolder, unit: Name, spaces: [Name]) {
-  _ = store.act(shared, unit, :post(shared.spaces(spaces)))
-  Console.print("Posted.")
+  // A post clears the news of a move, so that's printed whatever becomes of the search.
+  claim after store.act(_, _, action) returned outcome {
+    if action is :post(_) {
+      any Console.print(text) returned _ { text == report.posted(outcome.was) }
+    }
+  }
+
+  posted = store.act(shared, unit, :post(shared.spaces(spaces)))
+  Console.print(report.posted(posted.was))
   search(shared, unit)
 }
 
@@ -129,7 +136,7 @@ fn withdraw(shared: SharedFolder, unit: Name, spaces: [Name]) {
 }
 
 fn act(shared: SharedFolder, unit: Name, action: Action) {
-  Console.print(report.status(store.act(shared, unit, action), unit))
+  Console.print(report.status(store.act(shared, unit, action).group, unit))
 }
 
 fn list(shared: SharedFolder) {

@@ -40,6 +40,12 @@ fn describe(space: Space) -> Text {
   if space.is_accessible { "{space.name} (accessible)" } else { space.name }
 }
 
+// Says that a post was accepted, given the record from before it.
+pub fn posted(was: Resident) -> Text {
+  old_space = was.moved_from else return "Posted."
+  "Moved from {old_space} to {was.space.name}: the ring is complete.\nPosted."
+}
+
 pub fn refusal(reason: Refusal) -> Text {
   match reason {
     :own_space(space) => "{space} is your own space"

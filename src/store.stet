@@ -12,8 +12,11 @@ import ./search
 // This record names a ring whose members' records don't fit it.
 pub data Disagreement { record: Resident }
 
-// Carries out one resident's action, and returns their group as it then is.
-pub fn act(shared: SharedFolder, unit: Name, action: Action) -> Group {
+// The resident's record as an action found it, and their group as it left it.
+pub data Outcome { was: Resident, group: Group }
+
+// Carries out one resident's action.
+pub fn act(shared: SharedFolder, unit: Name, action: Action) -> Outcome {
   claim locks.are_all_released()
 
   claim before Group.apply(applied_to, actor, asked) {
@@ -27,7 +30,14 @@ pub fn act(shared: SharedFolder, unit: Name, action: Action) -> Group {
     are_current(was) and any Group.apply(applied, _, _) returned _ { applied.members == saved }
   }
 
-  claim if succeeds { save_changes(_, _, result.members) returned _ }
+  claim if succeeds {
+    result.was.unit == unit and any save_changes(_, was, saved) returned _ {
+      was.has(result.was) and saved == result.group.members
+    }
+  }
+
+  // Nothing fails once it's saved, so the caller can always tell the resident.
+  claim if fails { save_changes never returned _ }
 
   // A ring's own records can't show that one of its spaces is someone else's.
   if action is :confirm(_) { _ = checked_records(shared) }
@@ -51,7 +61,7 @@ pub fn act(shared: SharedFolder, unit: Name, action: Action) -> Group {
     actor = units.find(unit) else panic("a unit is in its own group")
     now.apply(actor, action)
     save_changes(locked, was, now.members)
-    return now
+    return Outcome { was: was[actor], group: now }
   }
 }
 
@@ -68,7 +78,7 @@ fn group_units(complex: Complex, record: Resident) -> List<Name> {
 // Withdraws all of a resident's wishes. Unlike `act`, it works in a ring whose records disagree.
 pub fn withdraw_all(shared: SharedFolder, unit: Name) -> Group {
   loop {
-    return act(shared, unit, :withdraw_all) catch Disagreement(found) {
+    return act(shared, unit, :withdraw_all).group catch Disagreement(found) {
       try_leave(shared, found.record) else continue
     }
   }
