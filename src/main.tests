@@ -59,6 +59,13 @@ test "a bad roster makes no folder" with scenarios {
   })
 }
 
+test "init names the folder if its parent is missing" with scenarios {
+  with_roster(() => {
+    expect run_command("missing/lot init roster.csv")
+      == stopped(3, "\"missing/lot\": no such file or folder")
+  })
+}
+
 test "whatever fails, init makes the whole folder or none" with scenarios {
   with_roster(() => check_all_or_nothing("lot init roster.csv", reads: ["lot list"]))
 }
