@@ -66,6 +66,24 @@ test "init names the folder if its parent is missing" with scenarios {
   })
 }
 
+test "every command names a folder that it can't use" with scenarios {
+  with_roster(() => {
+    path = each("missing/lot", "roster.csv/lot", "missing/..")
+    command = each(
+      "init roster.csv",
+      "post 101 B",
+      "search 101",
+      "confirm 101 B",
+      "withdraw 101",
+      "need 101 yes",
+      "show 101",
+      "list",
+    )
+    outcome = run_command("{path} {command}")
+    expect outcome.exit_code == 3 and outcome.stderr.starts_with("swapring: \"{path}\": ")
+  })
+}
+
 test "whatever fails, init makes the whole folder or none" with scenarios {
   with_roster(() => check_all_or_nothing("lot init roster.csv", reads: ["lot list"]))
 }
