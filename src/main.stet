@@ -165,7 +165,7 @@ fn main() -> u8 {
         stop(:failed, "the folder is damaged: {report.disagreement(e.record)}")
       journal.InDoubt(e) => stop(:failed, "{e.cause}. Use show to see whether the change was made")
       error.Error(e) if e.code == "exists" => stop(:refused, "that folder exists already")
-      error.Error(e) => stop(:failed, "{e}")
+      error.Error(e) => stop(:failed, "\"{options.folder.text()}\": {e}")
       io.Error(e) => stop(:failed, "{e}")
     }
   }
