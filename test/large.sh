@@ -26,3 +26,15 @@ done
 "$PROGRAM" lot show U1 | grep -x 'U1 has space S15000.'
 "$PROGRAM" lot list > after.csv
 [ "$(grep -cvxFf roster.csv after.csv)" = 5 ]
+
+# A ring disagrees once a record is restored from before its offer, until a member withdraws.
+"$PROGRAM" lot post U1 S2 | grep -x 'Moved from S1 to S15000: the ring is complete.'
+cp lot/residents/U1.json backup.json
+"$PROGRAM" lot post U2 $(seq -f 'S%g' 3 15000) > out
+cp backup.json lot/residents/U1.json
+"$PROGRAM" lot list > out 2> warnings
+cmp after.csv out
+grep 'withdraw U2$' warnings
+"$PROGRAM" lot withdraw U2 | grep -x 'No wishes.'
+"$PROGRAM" lot list > out 2> warnings
+[ ! -s warnings ]
