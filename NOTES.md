@@ -60,4 +60,4 @@ None.
 - If two records hold one space, or a record's space isn't as the roster had it, every search, list
   and confirmation stops with exit code 3 and names the units, until the files are mended by hand.
   So no ring is offered or completed. The other commands read only their own ring's records, and go
-  on working.
+  on working if those agree.

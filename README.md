@@ -87,9 +87,10 @@ has by now. Then every list, search and confirmation exits with 3 and names both
 moves until the files are mended by hand.
 
 A restored record may also disagree with the others in a ring, as when it's from before their offer
-or from an earlier one. Those members' commands exit with 3, except for `withdraw UNIT` with no
-spaces. That clears the resident's wishes, and frees each member whose record names the same offer.
-It too exits with 3 while `list` does, since the ring may have completed.
+or from an earlier one. `list` warns of each unit whose record names such a ring. Their commands exit
+with 3, except for `withdraw UNIT` with no spaces. That clears the resident's wishes, and frees each
+member whose record names the same offer. It too exits with 3 while `list` does, since the ring may
+have completed.
 
 ## What's proved, and what's tested
 
@@ -105,7 +106,7 @@ Proved, for every change that's worked out from the records that a command has r
   each take the next one's space.
 - Either nobody moves, or every member of one ring moves to the space that it offered them. That
   happens exactly when the last member confirms, and nobody counts as having confirmed unless they
-  did so in that offer. Records with different offers' ids never make a ring.
+  did so in that offer. Those who move all have the same offer's id in their records.
 - A ring and its confirmations stay until it completes, or a member withdraws the offered space or
   reports a need that rules it out. Then it ends for all of its members.
 - Nobody who needs an accessible space, and has one, is left without one. Only a `need` command
@@ -122,7 +123,7 @@ Proved, of the locks that each command takes and the calls that it makes to the 
 - After `init`, it writes a record only while it holds that record's lock. It reads the records for
   a change, or for a list, under their locks too, and keeps them from that read through the write.
   A search reads without locks, but its ring is read again under them.
-- It starts no move, makes no list, and frees nobody from a ring that disagrees, until it has read
+- It starts no move or withdrawal from a ring that disagrees, and makes no list, until it has read
   every unit's record and found that each has a different one of the roster's spaces.
 - It holds one set of locks at a time, and takes each set in rising order or in one step.
 - Before it reads those records, it finishes each change to them that it found in the journal.
@@ -153,8 +154,8 @@ Only tested:
 Checked at run time:
 - That each file can be read as what it should be, and that the records of a ring agree whenever a
   member acts or looks, and on every list.
-- On every list, search and confirmation, that each record has a different one of the roster's
-  spaces. That check is proved to refuse just the records that don't.
+- On every list, search, confirmation and withdrawal from a ring that disagrees, that each record has
+  a different one of the roster's spaces. That check is proved to refuse just the records that don't.
 
 An edit or a restored file that passes those checks isn't noticed. So a restored record can bring
 back a wish that was withdrawn. A ring that was called off comes back, with its confirmations, if
