@@ -15,6 +15,11 @@ None.
 8. Withdrawing from a ring that disagrees moves nobody, and ends no other ring.
 9. A post never clears the news of my move without printing it, unless it's killed or its output or
    disk fails.
+10. Once my offer has a last day, that day never changes, and the offer never moves me after it.
+11. A sweep moves nobody, loses no wish, and ends only expired rings, even when it races with the last
+    confirmation.
+12. I'm paused only if my ring expired without my confirmation, and I'm then offered no ring until I
+    post or search.
 
 ## Other rules
 - The terminal is trusted to name the resident who is using it.
@@ -22,7 +27,21 @@ None.
   is vacant.
 - Someone who needs an accessible space may move to another. Anyone may take one whose holder doesn't
   need it.
-- A ring has two to five members, and doesn't expire.
+- A ring has two to five members.
+- A command's date is `--today`, or else the date in Korea when it starts. It exits with 2 unless
+  that's in the years 2000 to 2999, even if the date came from the clock.
+- An offer's last day is seven days after it's made. After that day the ring has expired, and each
+  member's confirmation is refused as expired, whichever space it names. It holds its members until a
+  sweep ends it, or a withdrawal or a need calls it off, which pauses nobody.
+- A sweep ends each expired ring, and pauses the members who hadn't confirmed. If restored records
+  show that all had, it prints `Paused: nobody.` Then, in the roster's order, it offers each free
+  resident who isn't paused the ring that their search would find.
+- Only a resident's own `search` or accepted `post` ends their pause. It outlasts a withdrawal of all
+  their wishes, though they then see `No wishes.` A search that damage stops leaves them paused.
+- A ring from before offers had last days doesn't expire until a sweep has given it one, seven days
+  from that sweep. That prints nothing, and keeps its confirmations.
+- `rings` and a sweep's `Expired` lines go in the roster's order of each ring's first member, who is
+  the one that it was found for.
 - A resident is in one ring at a time, and stays in it even if a shorter one becomes possible.
 - Of equally short rings, the one with the searcher's earliest wish is offered.
 - A wish is for a space, whoever has it by then.
@@ -31,7 +50,8 @@ None.
 - Someone who needs an accessible space but doesn't have one may move to any space that they post.
 - A member can withdraw even after confirming, until the last member confirms.
 - When a ring is called off, its confirmations are dropped and its other wishes stay. No new ring is
-  sought for its members until they, or others who could share one with them, post or search.
+  sought for its members until they, or others who could share one with them, post or search, or the
+  office sweeps.
 - A new need calls off a ring that would take the resident's accessible space. The wishes that it
   rules out stay listed, and count again if the need ends. Ending a need starts no search.
 - A completed ring clears its members' wishes. Until they post again, their withdrawals are refused
@@ -46,18 +66,21 @@ None.
   typed as the roster has it, and no two units or spaces there may differ only in case.
 - Records from different offers disagree, even if the members are the same. Two offers from before
   offers had ids aren't told apart. Such a ring keeps its confirmations, and can complete.
+- Records that give one offer different last days disagree, as they do if only some give one. They
+  still name the same offer, so one member's withdrawal frees them all.
 - In a ring whose records disagree, `withdraw UNIT` with no spaces gives its usual answer. It clears
   that resident's wishes, and frees every member whose record names the same offer. They keep their
   wishes and lose their confirmations, and no other record changes. It exits with 3 if there's also
   damage that stops `list`, since the ring may have completed. The resident's other commands exit
   with 3, and suggest it. Any other damage is mended by hand.
 - `list` warns on standard error, in one line for each unit whose record names a ring that disagrees.
-  It still prints the list, and exits with 0. A sound folder never gets a warning.
+  It still prints the list, and exits with 0. A sound folder never gets a warning. `rings` and `sweep`
+  warn in the same way, and leave that ring out.
 - A ring also disagrees if a member wouldn't take the space that it offers, or if a record's list of
   members leaves out its own unit, repeats one or has an unknown one.
-- A damaged record stops the commands that read it, which include every search, list and
-  confirmation. A damaged journal entry stops them all.
-- If two records hold one space, or a record's space isn't as the roster had it, every search, list
-  and confirmation stops with exit code 3 and names the units, until the files are mended by hand.
-  So no ring is offered or completed. The other commands read only their own ring's records, and go
-  on working if those agree.
+- A damaged record stops the commands that read it, which include every search, list,
+  confirmation, `rings` and `sweep`. A damaged journal entry stops them all.
+- If two records hold one space, or a record's space isn't as the roster had it, every search, list,
+  confirmation, `rings` and `sweep` stops with exit code 3 and names the units, until the files are
+  mended by hand. So no ring is offered, completed or swept. The other commands read only their own
+  ring's records, and go on working if those agree.
