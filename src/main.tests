@@ -4,35 +4,10 @@ import server/scenarios {
   CommandResult, check_all_or_nothing, check_concurrent, power_loss, read_file, run_command,
   write_file,
 }
-
-// D and E are accessible, and 104 needs that.
-const first_roster = """
-  unit,space,accessible,needs_accessible
-  101,A,no,no
-  102,B,no,no
-  103,C,no,no
-  104,D,yes,yes
-  105,E,yes,no
-
-  """
-
-fn with_roster(scene: fn()) {
-  scenarios.run(main, autostart: false, files: [("roster.csv", first_roster)], scene)
-}
-
-fn with_complex(scene: fn()) {
-  with_roster(() => {
-    expect swapring("init roster.csv") == printed("Made the folder for 5 residents.")
-    scene()
-  })
-}
-
-fn swapring(command: Str) -> CommandResult { run_command("lot {command}") }
-
-fn printed(lines: Str) -> CommandResult { CommandResult { stdout: "{lines}\n" } }
-
-fn stopped(exit_code: Int, message: Str) -> CommandResult {
-  CommandResult { exit_code, stderr: "swapring: {message}\n" }
+import ./helpers {
+  alter_record, back_up, damaged, disagreeing, first_roster, is_in_ring, old_101, old_102, printed,
+  restore, run_all, show_members, spaces, stopped, swapring, with_complex, with_disagreeing_ring,
+  with_last_to_confirm, with_ring, with_roster,
 }
 
 test "list prints the roster that init was given" with scenarios {
@@ -204,26 +179,6 @@ test "two commands can come upon the same half-done change" with scenarios {
   })
 }
 
-fn run_all(commands: [Str]) {
-  for command in commands { expect swapring(command).exit_code == 0 }
-}
-
-fn is_in_ring(unit: Str) -> Bool {
-  shown = swapring("show {unit}")
-  expect shown.exit_code == 0
-  shown.stdout.contains("In a ring")
-}
-
-// 101 is to move to B, 102 to C and 103 to A.
-fn with_ring(scene: fn()) {
-  with_complex(() => {
-    run_all(["post 102 C", "post 103 A", "post 101 B"])
-    scene()
-  })
-}
-
-const show_members: List<Text> = ["lot show 103", "lot show 102", "lot show 101"]
-
 test "the post that closes a ring offers it to every member, and moves nobody" with scenarios {
   with_complex(() => {
     run_all(["post 102 C", "post 103 A"])
@@ -317,21 +272,6 @@ test "records that disagree about a ring are reported" with scenarios {
     run_all(["post 102 A", "post 101 B"])
     write_file("lot/residents/102.json", backup)
     expect swapring("show 101") == disagreeing("101")
-  })
-}
-
-// The spaces of 101 to 105.
-fn spaces() -> Text {
-  listed = swapring("list")
-  expect listed.exit_code == 0
-  listed.stdout.lines()[1..].map(line => line.split(',').get(1) else "?").join("")
-}
-
-// The ring lacks only 103's confirmation.
-fn with_last_to_confirm(scene: fn()) {
-  with_ring(() => {
-    run_all(["confirm 101 B", "confirm 102 C"])
-    scene()
   })
 }
 
@@ -479,14 +419,6 @@ test "an interrupted change never comes back to undo a later one" with scenarios
   })
 }
 
-fn damaged(reason: Str) -> CommandResult { stopped(3, "the folder is damaged: {reason}") }
-
-fn alter_record(unit: Str, from: Str, to: Str) {
-  saved = read_file("lot/residents/{unit}.json") else ""
-  expect saved.contains(from)
-  write_file("lot/residents/{unit}.json", saved.replace(from, to))
-}
-
 test "a restored record that shares a space is reported, and no ring trades it" with scenarios {
   with_complex(() => {
     backup = read_file("lot/residents/101.json") else ""
@@ -593,12 +525,6 @@ test "a ring doesn't take a needed accessible space that its record calls ordina
   })
 }
 
-fn back_up(unit: Str) -> Text {
-  read_file("lot/residents/{unit}.json") else panic("every unit has a record")
-}
-
-fn restore(unit: Str, backup: Str) { write_file("lot/residents/{unit}.json", backup) }
-
 test "a confirmation that's restored from an earlier offer moves nobody" with scenarios {
   with_complex(() => {
     run_all(["post 101 B", "post 102 A", "confirm 101 B"])
@@ -609,13 +535,6 @@ test "a confirmation that's restored from an earlier offer moves nobody" with sc
     expect spaces() == "ABCDE"
   })
 }
-
-// 101 has confirmed a swap with 102, as that was saved before offers had ids.
-const old_101 = `{"unit":"101","space":{"name":"A","is_accessible":false},"needs_accessible":false,`
-  + `"wishes":["B"],"ring":["102","101"],"has_confirmed":true}`
-
-const old_102 = `{"unit":"102","space":{"name":"B","is_accessible":false},"needs_accessible":false,`
-  + `"wishes":["A"],"ring":["102","101"],"has_confirmed":false}`
 
 test "an offer that has no id keeps its confirmations, and completes" with scenarios {
   with_complex(() => {
@@ -634,21 +553,6 @@ test "a confirmation of an offer that had no id doesn't count for a new one" wit
     restore("101", old_101)
     expect swapring("confirm 102 A") == disagreeing("102")
     expect spaces() == "ABCDE"
-  })
-}
-
-fn disagreeing(unit: Str) -> CommandResult {
-  damaged("the records of {unit}'s ring disagree. To leave it: withdraw {unit}")
-}
-
-// 102 and 103 name a ring that 103 has confirmed, but 101's record is from before its offer.
-fn with_disagreeing_ring(scene: fn()) {
-  with_complex(() => {
-    run_all(["post 101 B"])
-    backup = back_up("101")
-    run_all(["post 102 C", "post 103 A", "confirm 103 A"])
-    restore("101", backup)
-    scene()
   })
 }
 
