@@ -8,6 +8,7 @@ import file_trees
 import io
 import json { Json }
 import system
+import ./calendar { Today }
 import ./locks { Locks }
 import ./promises { have_own_spaces }
 import ./resident { Name, Resident, Space }
@@ -49,9 +50,14 @@ pub fn Complex.find_damage(self, records: [Resident]) -> Damaged? {
   none
 }
 
-// Other people can write to the folder, so it's reached through an io.Folder, which follows no
-// link.
-pub type SharedFolder { files: io.Folder, pub readonly complex: Complex, lock_wait: Duration }
+// The folder, as one command has opened it. Other people can write to it, so it's reached through
+// an io.Folder, which follows no link.
+pub type SharedFolder {
+  files: io.Folder,
+  pub readonly complex: Complex,
+  lock_wait: Duration,
+  pub readonly today: Today,
+}
 
 // The folder, while these units' records are locked. Nothing is written except through one of
 // these.
@@ -89,13 +95,13 @@ pub fn create(path: Path, residents: [Resident]) {
   })
 }
 
-pub fn open(path: Path, lock_wait: Duration) -> SharedFolder {
+pub fn open(path: Path, lock_wait: Duration, today: Today) -> SharedFolder {
   claim if succeeds { io.sync_parent returned _ }
 
   files = io.Folder.open_to_edit(path)
   io.sync_parent(path)  // `create` may have been killed just before it made the name durable.
   complex = read_json<Complex>(files, "complex.json")
-  SharedFolder { files, complex, lock_wait }
+  SharedFolder { files, complex, lock_wait, today }
 }
 
 pub fn SharedFolder.spaces(self, names: [Name]) -> List<Space> {

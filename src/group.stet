@@ -1,6 +1,8 @@
 // The rules for changing records. They use no files: a Group is the records that one command has
 // locked.
+import time { Date }
 import uuid { Uuid }
+import ./calendar { Today }
 import ./promises {
   could_be_ring, ends_only_own_offer, is_fair, nobody_moves, whole_ring_moves, would_strand,
 }
@@ -51,6 +53,7 @@ fn are_ring(members: [Resident]) -> Bool {
   units = members.map(member => member.unit)
   can_trade(members)
     and members.all(member => member.ring == units and member.names_same_offer(members[0]))
+    and members.all(member => member.last_day == members[0].last_day)
 }
 
 // Whether there are several members, all different, who each want the next one's space.
@@ -67,6 +70,10 @@ pub fn next_space(members: [Resident], at: Size) -> read Space {
 }
 
 pub fn Group.is_ring(self) -> Bool { not are_free(@members) }
+
+pub fn Group.last_day(self) -> Date? {
+  if @is_ring() { @members[0].last_day } else { none }
+}
 
 spec fn Group.offers(self, at: Int, space: Name) -> Bool {
   0 <= at < @members.size
@@ -101,7 +108,7 @@ spec fn Group.is_declined(self, actor: Int, action: Action) -> Bool {
 }
 
 // Holds the members in a ring, unless they're held already or can't trade. Returns whether it did.
-pub fn Group.offer(edit self, offer_id: Uuid) -> Bool {
+pub fn Group.offer(edit self, offer_id: Uuid, today: Today) -> Bool {
   claim is_fair(old @members, @members) and nobody_moves(old @members, @members)
   claim result == could_be_ring(old @members)
 
@@ -109,7 +116,12 @@ pub fn Group.offer(edit self, offer_id: Uuid) -> Bool {
   claim every i, was in old @members {
     @members[i]
       == if result {
-        Resident { ..was, ring: @members.map(each => each.unit), offer_id }
+        Resident {
+          ..was,
+          ring: @members.map(each => each.unit),
+          offer_id,
+          last_day: calendar.last_day_from(today),
+        }
       } else {
         was
       }
@@ -126,7 +138,8 @@ pub fn Group.offer(edit self, offer_id: Uuid) -> Bool {
 
   if not are_free(@members) or not can_trade(@members) { return false }
   ring = @members.map(member => member.unit)
-  @members = @members.map(member => Resident { ..member, ring, offer_id })
+  last_day = calendar.last_day_from(today)
+  @members = @members.map(member => Resident { ..member, ring, offer_id, last_day })
   true
 }
 

@@ -5,6 +5,7 @@ import cli
 import error
 import io
 import system
+import ./calendar { Today }
 import ./folder { LockedFolder, SharedFolder }
 import ./group { Action }
 import ./journal
@@ -59,6 +60,7 @@ claim never uses files except [
 data Options {
   folder: cli.File,
   wait: Duration = 10s,  // how long to wait for records that another terminal has locked
+  today: Today?,         // the date to go by (default: the date in Korea)
   command: Command,
 }
 
@@ -74,7 +76,9 @@ type Command =
 
 type Spaces = List<Name> where it.size > 0
 
-Options is cli.Cli { folder as "FOLDER", command as "COMMAND" }
+Options is cli.Cli {
+  folder as "FOLDER", today as "--today YYYY-MM-DD", command as "COMMAND"
+}
 
 table Exit | code: u8 {
   refused  | 1
@@ -83,20 +87,22 @@ table Exit | code: u8 {
   busy     | 4
 }
 
-fn run(options: Options) {
+fn run(options: Options, today: Today) {
   match options.command {
     :init(roster_file) => init(options.folder.path(), roster_file.path())
-    :post(unit, spaces) => post(open(options), unit, spaces)
-    :search(unit) => search(open(options), unit)
-    :confirm(unit, space) => act(open(options), unit, :confirm(space))
-    :withdraw(unit, spaces) => withdraw(open(options), unit, spaces)
-    :need(unit, answer) => act(open(options), unit, :set_need(answer is :yes))
-    :show(unit) => act(open(options), unit, :look)
-    :list => list(open(options))
+    :post(unit, spaces) => post(open(options, today), unit, spaces)
+    :search(unit) => search(open(options, today), unit)
+    :confirm(unit, space) => act(open(options, today), unit, :confirm(space))
+    :withdraw(unit, spaces) => withdraw(open(options, today), unit, spaces)
+    :need(unit, answer) => act(open(options, today), unit, :set_need(answer is :yes))
+    :show(unit) => act(open(options, today), unit, :look)
+    :list => list(open(options, today))
   }
 }
 
-fn open(options: Options) -> SharedFolder { folder.open(options.folder.path(), options.wait) }
+fn open(options: Options, today: Today) -> SharedFolder {
+  folder.open(options.folder.path(), options.wait, today)
+}
 
 fn init(path: Path, roster_file: Path) {
   text = io.read_text(roster_file) catch e { fail roster.Invalid { reason: "{e}" } }
@@ -153,7 +159,14 @@ fn stop(exit: Exit, message: Str) -> u8 {
 
 fn main() -> u8 {
   options = cli.read<Options>("swapring") catch e { return cli.report(e) }
-  run(options) catch failure {
+  today = options.today
+    else calendar.today_in_korea(Clock.now())
+    else return stop(
+      :misused,
+      "the clock isn't in the years 2000 to 2999, so set it or give --today",
+    )
+
+  run(options, today) catch failure {
     return match failure {
       group.Refusal(reason) => stop(:refused, report.refusal(reason))
       folder.Unknown(:unit(name)) => stop(:refused, "there's no unit {name}")

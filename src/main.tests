@@ -186,7 +186,7 @@ test "the post that closes a ring offers it to every member, and moves nobody" w
       Posted.
       101 has space A.
       Wishes: E B
-      In a ring of 3:
+      In a ring of 3, until 2027-03-08:
         101: A -> B, waiting
         102: B -> C, waiting
         103: C -> A, waiting

@@ -1,6 +1,7 @@
 // Runs long random histories through the real main, and through a plain model that has no files,
-// locks or groups. Unit n is called Un and starts with space Sn.
+// locks or groups. Unit n is called Un and starts with space Sn. Days are counted from 0.
 import random
+import time
 import server/scenarios { CommandResult, run_command }
 import ./main as swapring
 
@@ -11,11 +12,14 @@ data Person {
   space: Int,
   needs_access: Bool = false,
   wishes: List<Int> = [],
+  last_day: Int = 0,  // Of their latest offer.
   has_confirmed: Bool = false,
   left: Int? = none,  // The space that they've just moved out of.
 }
 
-data Model { people: List<Person>, rings: List<List<Int>> = [] }
+data Model { people: List<Person>, rings: List<List<Int>> = [], today: Int = 0 }
+
+fn date(day: Int) -> time.Date { time.date(Moment.epoch() + 24h * (20_800 + day)) }
 
 fn Model.would_strand(self, who: Int, space: Int) -> Bool {
   @people[who].needs_access and @people[who].space < accessible_count <= space
@@ -43,7 +47,10 @@ fn Model.close(self, path: [Int], size: Int) -> List<Int>? {
 
 fn Model.search(edit self, who: Int) {
   for size in 2..=5 {
-    if @close([who], size) is some(ring) { return @rings.push(ring) }
+    if @close([who], size) is some(ring) {
+      for member in ring { @people[member].last_day = @today + 7 }
+      return @rings.push(ring)
+    }
   }
 }
 
@@ -121,7 +128,7 @@ fn Model.status(self, who: Int) -> Text {
 
   text.add("Wishes: {person.wishes.map(wish => "S{wish}").join(" ")}\n")
   ring = @rings.first_where(each => each.has(who)) else return "{text}No ring yet.\n"
-  text.add("In a ring of {ring.size}:\n")
+  text.add("In a ring of {ring.size}, until {date(person.last_day)}:\n")
   for member in ring {
     offer = describe(@offered(member) else panic("they're in a ring"))
     answer = if @people[member].has_confirmed { "confirmed" } else { "waiting" }
@@ -172,10 +179,11 @@ test "the program agrees with the model" with scenarios {
     var moves = 0
     for _ in 0..150 {
       spaces_before = model.people.map(person => person.space)
+      if rng.below(4) == 0 { model.today += 1 }
       who = rng.below(unit_count)
       receipt = model.post_receipt(who)
       (command, is_accepted) = model.step(who, edit rng)
-      outcome = run_command("lot {command}")
+      outcome = run_command("--today {date(model.today)} lot {command}")
       expect outcome.exit_code == if is_accepted { 0 } else { 1 }
       opening = if command.starts_with("post") { receipt } else { "" }
       expect outcome.stdout == if is_accepted { opening + model.status(who) } else { "" }

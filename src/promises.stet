@@ -60,9 +60,17 @@ pub spec fn whole_ring_moves(was: [Resident], now: [Resident]) -> Bool {
 pub spec fn ends_only_own_offer(was: [Resident], now: [Resident], leaver: Resident) -> Bool {
   now.size == was.size and every i, before in was {
     if before.unit == leaver.unit {
-      now[i] == Resident { ..before, wishes: [], ring: [], offer_id: none, has_confirmed: false }
+      now[i] == Resident {
+        ..before,
+        wishes: [],
+        ring: [],
+        offer_id: none,
+        last_day: none,
+        has_confirmed: false,
+      }
     } else if before.ring == leaver.ring and before.offer_id == leaver.offer_id {
-      now[i] == Resident { ..before, ring: [], offer_id: none, has_confirmed: false }
+      now[i]
+        == Resident { ..before, ring: [], offer_id: none, last_day: none, has_confirmed: false }
     } else {
       now[i] == before
     }

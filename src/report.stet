@@ -14,14 +14,15 @@ pub fn status(group: Group, unit: Name) -> Text {
     lines.push("No wishes.")
   } else {
     lines.push("Wishes: {member.wishes.join(" ")}")
-    lines.append(if group.is_ring() { ring_lines(group.members, at) } else { ["No ring yet."] })
+    lines.append(if group.is_ring() { ring_lines(group, at) } else { ["No ring yet."] })
   }
 
   lines.join("\n")
 }
 
-fn ring_lines(members: [Resident], reader: Size) -> List<Text> {
-  var lines: List<Text> = ["In a ring of {members.size}:"]
+fn ring_lines(ring: Group, reader: Size) -> List<Text> {
+  members = ring.members
+  var lines: List<Text> = [heading(ring)]
   for at, member in members {
     answer = if member.has_confirmed { "confirmed" } else { "waiting" }
     lines.push(
@@ -34,6 +35,11 @@ fn ring_lines(members: [Resident], reader: Size) -> List<Text> {
   }
 
   lines
+}
+
+fn heading(ring: Group) -> Text {
+  last_day = ring.last_day() else return "In a ring of {ring.members.size}:"
+  "In a ring of {ring.members.size}, until {last_day}:"
 }
 
 fn describe(space: Space) -> Text {

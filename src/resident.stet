@@ -1,5 +1,6 @@
 // What's known about one resident. The shared folder has one of these records for each.
 import json { Json }
+import time { Date }
 import uuid { Uuid }
 
 // A unit's name is part of a file's name, so this leaves room below the usual limit of 255 bytes.
@@ -25,6 +26,7 @@ pub data Resident {
   wishes: List<Name> = [],  // The spaces that they'd accept, in the order that they posted them.
   ring: List<Name> = [],  // The units in the ring that holds them, if any, in the ring's order.
   offer_id: Uuid? = none,  // Which offer of that ring it is. Older versions' offers have no id.
+  last_day: Date? = none,  // That offer's. An older version's offer has none until a sweep.
   has_confirmed: Bool = false,  // Whether they've agreed to their move in that offer.
   moved_from: Name? = none,  // Their old space, from when a ring completes until they next post.
 }
@@ -50,7 +52,7 @@ pub fn Resident.names_same_offer(self, other: Resident) -> Bool {
 
 // Their record once they're out of their ring.
 pub fn Resident.freed(self) -> Resident {
-  Resident { ..self, ring: [], offer_id: none, has_confirmed: false }
+  Resident { ..self, ring: [], offer_id: none, last_day: none, has_confirmed: false }
 }
 
 expect ["101동1203호", "B2-041", "7"].all(is_name)

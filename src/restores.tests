@@ -102,7 +102,13 @@ fn check_withdrawal(was: [Version], now: [Version], actor: Int, outcome: Command
     var expected = copy before.record
     if unit == actor { expected.wishes.clear() }
     if before.offer == own.offer {
-      expected = Resident { ..expected, ring: [], offer_id: none, has_confirmed: false }
+      expected = Resident {
+        ..expected,
+        ring: [],
+        offer_id: none,
+        last_day: none,
+        has_confirmed: false,
+      }
     }
 
     expect now[unit].record == expected

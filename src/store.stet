@@ -148,7 +148,7 @@ fn try_offer(shared: SharedFolder, ring: [Name]) -> Bool {
   var now = Group.of(was) else return false  // Some of them have joined another ring.
 
   // The id is random, since a count would go back when its file was restored.
-  if not now.offer(uuid.v4(Random.bytes(16))) { return false }
+  if not now.offer(uuid.v4(Random.bytes(16)), shared.today) { return false }
   save_changes(locked, was, now.members)
   true
 }

@@ -16,11 +16,11 @@ awk 'BEGIN {
 "$PROGRAM" lot post U7000 S20
 "$PROGRAM" lot post U20 S9000
 "$PROGRAM" lot withdraw U1 $(seq -f 'S%g' 2 14999) > out
-"$PROGRAM" lot post U9000 S1 | grep -x 'In a ring of 5:'
+"$PROGRAM" lot post U9000 S1 --today 2027-01-08 | grep -x 'In a ring of 5, until 2027-01-15:'
 "$PROGRAM" lot need U20 yes
 "$PROGRAM" lot search U20
 for answer in 'U1 S15000' 'U15000 S7000' 'U7000 S20' 'U20 S9000' 'U9000 S1'; do
-  "$PROGRAM" lot confirm $answer
+  "$PROGRAM" lot confirm $answer --today 2027-01-15
 done
 
 "$PROGRAM" lot show U1 | grep -x 'U1 has space S15000.'

@@ -17,7 +17,12 @@ END
 
 "$PROGRAM" lot post 101동101호 B1-02
 "$PROGRAM" lot post 101동202호 B2-07
-"$PROGRAM" lot post 102동303호 B1-01 | grep -x 'In a ring of 3:'
+
+# The date is Korea's, whatever the terminal's zone. Midnight may pass during the post.
+heading() { TZ=KST-9 date -d '7 days' '+In a ring of 3, until %F:'; }
+before=$(heading)
+TZ=AOE+12 "$PROGRAM" lot post 102동303호 B1-01 > out
+grep -x -e "$before" -e "$(heading)" out
 "$PROGRAM" lot confirm 101동101호 B1-02
 "$PROGRAM" lot confirm 101동202호 B2-07
 "$PROGRAM" lot list | diff roster.csv -
