@@ -2,8 +2,8 @@
 // 2027-03-01 in Korea.
 import server/scenarios { move_clock, run_command }
 import ./helpers {
-  alter_record, disagreeing, old_101, old_102, printed, restore, run_all, stopped, swapring,
-  with_complex, with_ring,
+  alter_record, back_up, spaces, with_last_to_confirm, disagreeing, old_101, old_102, printed,
+  restore, run_all, stopped, swapring, with_complex, with_ring,
 }
 
 // The line above the members of the unit's ring.
@@ -94,5 +94,49 @@ test "records with different last days disagree, and one withdrawal frees them a
 
     run_all(["withdraw 101"])
     expect swapring("show 102") == printed("102 has space B.\nWishes: C\nNo ring yet.")
+  })
+}
+
+test "a ring completes on its last day, and repeating that later is harmless" with scenarios {
+  with_last_to_confirm(() => {
+    moved = printed("103 has space A.\nMoved from C: the ring is complete.")
+    expect swapring("confirm 103 A --today 2027-03-08") == moved
+    expect swapring("confirm 103 A --today 2027-03-09") == moved
+    expect spaces() == "BCADE"
+  })
+}
+
+test "every confirmation of an expired ring is refused, and changes nothing" with scenarios {
+  with_last_to_confirm(() => {
+    records = ["101", "102", "103"].map(back_up)
+    command = each("confirm 103 A", "confirm 101 B", "confirm 103 E")
+    expect swapring("{command} --today {each("2027-03-09", "2027-04-01", "2028-01-01")}")
+      == stopped(1, "your ring expired after 2027-03-08")
+    expect ["101", "102", "103"].map(back_up) == records
+  })
+}
+
+test "an expired ring holds its members, and asks for no confirmation" with scenarios {
+  with_last_to_confirm(() => {
+    move_clock(8 * 24h)
+    run_all(["post 105 C"])
+    expect swapring("post 103 E") == printed("""
+      Posted.
+      103 has space C.
+      Wishes: A E
+      In a ring of 3, expired after 2027-03-08:
+        101: A -> B, confirmed
+        102: B -> C, confirmed
+        103: C -> A, waiting
+      """)
+  })
+}
+
+test "a withdrawal or a need calls an expired ring off" with scenarios {
+  with_complex(() => {
+    run_all(["post 105 A", "post 101 E"])
+    move_clock(8 * 24h)
+    run_all([each("withdraw 105", "withdraw 105 A", "need 105 yes")])
+    expect swapring("show 101") == printed("101 has space A.\nWishes: E\nNo ring yet.")
   })
 }

@@ -4,7 +4,8 @@ import time { Date }
 import uuid { Uuid }
 import ./calendar { Today }
 import ./promises {
-  could_be_ring, ends_only_own_offer, is_fair, nobody_moves, whole_ring_moves, would_strand,
+  could_be_ring, ends_only_own_offer, has_expired, is_fair, nobody_moves, whole_ring_moves,
+  would_strand,
 }
 import ./resident { Name, Resident, Space }
 
@@ -21,6 +22,7 @@ pub type Refusal =
   | own_space(Name)
   | not_accessible(Name)
   | not_offered(Name)
+  | expired(last_day: Date)
   | too_late(new_space: Name)
 
 // Either residents who are in no ring, or all the members of one, in its order. In a ring, each
@@ -75,13 +77,19 @@ pub fn Group.last_day(self) -> Date? {
   if @is_ring() { @members[0].last_day } else { none }
 }
 
+// The ring's last day, if that has passed.
+pub fn Group.expired_after(self, today: Date) -> Date? {
+  last_day = try @last_day()
+  if today > last_day { last_day } else { none }
+}
+
 spec fn Group.offers(self, at: Int, space: Name) -> Bool {
   0 <= at < @members.size
     and @members[at].ring.size > 0
     and @members[(at + 1) % @members.size].space.name == space
 }
 
-spec fn Group.refuses(self, actor: Int, action: Action) -> Bool {
+spec fn Group.refuses(self, actor: Int, action: Action, today: Date) -> Bool {
   member = @members.get(actor) else return true
   has_moved = member.moved_from is not none
   match action {
@@ -91,7 +99,8 @@ spec fn Group.refuses(self, actor: Int, action: Action) -> Bool {
     }
     :withdraw(spaces) => has_moved or spaces.has(member.space.name)
     :withdraw_all => has_moved
-    :confirm(space) => not @offers(actor, space) and not (has_moved and space == member.space.name)
+    :confirm(space) => (has_expired(member, today) or not @offers(actor, space))
+      and not (has_moved and space == member.space.name)
   }
 }
 
@@ -144,14 +153,16 @@ pub fn Group.offer(edit self, offer_id: Uuid, today: Today) -> Bool {
 }
 
 // Carries out the action for the member at that position.
-pub fn Group.apply(edit self, actor: Size, action: Action) {
+pub fn Group.apply(edit self, actor: Size, action: Action, today: Date) {
   require actor < @members.size
   claim is_fair(old @members, @members)
-  claim fails == (old self).refuses(actor, action)
+  claim fails == (old self).refuses(actor, action, today)
   claim if fails { @members == old @members }
 
-  // People move exactly when the last member confirms the space that their ring offers them.
-  spec agrees = action is :confirm(space) and (old self).offers(actor, space)
+  // People move exactly when the last member confirms, in time, the space that they're offered.
+  spec agrees = action is :confirm(space)
+    and (old self).offers(actor, space)
+    and not has_expired((old @members)[actor], today)
   spec is_last = every i in 0..(old @members).size { i == actor or (old @members)[i].has_confirmed }
   claim if agrees and is_last {
     succeeds
@@ -241,7 +252,7 @@ pub fn Group.apply(edit self, actor: Size, action: Action) {
     :post(spaces) => @post(actor, spaces)
     :withdraw(spaces) => @withdraw(actor, spaces)
     :withdraw_all => @withdraw_all(actor)
-    :confirm(space) => @confirm(actor, space)
+    :confirm(space) => @confirm(actor, space, today)
     :set_need(needs_accessible) => @set_need(actor, needs_accessible)
   }
 }
@@ -303,12 +314,13 @@ fn Group.set_need(edit self, actor: Size, needs_accessible: Bool) {
 
 // A confirmation names the space, so that it can't be taken for a different move if another ring
 // has replaced the one that the member saw.
-fn Group.confirm(edit self, actor: Size, space: Name) {
+fn Group.confirm(edit self, actor: Size, space: Name, today: Date) {
   require actor < @members.size
   claim is_fair(old @members, @members)
 
   // Repeating a confirmation is harmless, even once the ring has completed.
   if @members[actor].moved_from is not none and @members[actor].space.name == space { return }
+  if @expired_after(today) is some(last_day) { fail Refusal.expired(last_day) }
   if not @is_ring() or next_space(@members, actor).name != space { fail Refusal.not_offered(space) }
 
   spec was = @members

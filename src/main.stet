@@ -133,7 +133,7 @@ fn search(shared: SharedFolder, unit: Name) {
 
 fn withdraw(shared: SharedFolder, unit: Name, spaces: [Name]) {
   if spaces.is_empty() {
-    return Console.print(report.status(store.withdraw_all(shared, unit), unit))
+    return Console.print(report.status(store.withdraw_all(shared, unit), unit, shared.today))
   }
 
   // A mistyped name is refused, or it would look like a withdrawal that had worked.
@@ -142,7 +142,7 @@ fn withdraw(shared: SharedFolder, unit: Name, spaces: [Name]) {
 }
 
 fn act(shared: SharedFolder, unit: Name, action: Action) {
-  Console.print(report.status(store.act(shared, unit, action).group, unit))
+  Console.print(report.status(store.act(shared, unit, action).group, unit, shared.today))
 }
 
 fn list(shared: SharedFolder) {

@@ -30,6 +30,10 @@ fn Model.offered(self, who: Int) -> Int? {
   @people[ring[((try ring.find(who)) + 1) % ring.size]].space
 }
 
+fn Model.has_expired(self, who: Int) -> Bool {
+  @offered(who) is not none and @people[who].last_day < @today
+}
+
 // Tries every way to extend the path to a ring of that size, with the earliest wishes first.
 fn Model.close(self, path: [Int], size: Int) -> List<Int>? {
   last = path[path.size - 1]
@@ -76,6 +80,7 @@ fn Model.withdraw(edit self, who: Int, space: Int?) -> Bool {
 }
 
 fn Model.confirm(edit self, who: Int, space: Int) -> Bool {
+  if @has_expired(who) { return false }
   if @offered(who) != space {
     return @people[who].left is not none and @people[who].space == space
   }
@@ -128,14 +133,15 @@ fn Model.status(self, who: Int) -> Text {
 
   text.add("Wishes: {person.wishes.map(wish => "S{wish}").join(" ")}\n")
   ring = @rings.first_where(each => each.has(who)) else return "{text}No ring yet.\n"
-  text.add("In a ring of {ring.size}, until {date(person.last_day)}:\n")
+  term = if @has_expired(who) { "expired after" } else { "until" }
+  text.add("In a ring of {ring.size}, {term} {date(person.last_day)}:\n")
   for member in ring {
     offer = describe(@offered(member) else panic("they're in a ring"))
     answer = if @people[member].has_confirmed { "confirmed" } else { "waiting" }
     text.add("  U{member}: S{@people[member].space} -> {offer}, {answer}\n")
   }
 
-  if not person.has_confirmed and @offered(who) is some(offer) {
+  if not person.has_confirmed and not @has_expired(who) and @offered(who) is some(offer) {
     text.add("To agree: confirm U{who} S{offer}\n")
   }
 

@@ -1,5 +1,6 @@
 // What residents are promised about their records, worded from SPEC.md. Only claims use these.
 // They call none of the program's own rules, so that a slip there can't be in both.
+import time { Date }
 import ./resident { Resident, Space }
 
 // Each resident has one of these spaces, and no two have the same one.
@@ -13,6 +14,11 @@ pub spec fn have_own_spaces(residents: [Resident], spaces: [Space]) -> Bool {
 // The move would leave them without the accessible space that they need and have.
 pub spec fn would_strand(resident: Resident, space: Space) -> Bool {
   resident.needs_accessible and resident.space.is_accessible and not space.is_accessible
+}
+
+// They're in a ring whose last day has passed.
+pub spec fn has_expired(resident: Resident, today: Date) -> Bool {
+  resident.ring.size > 0 and resident.last_day is some(last_day) and last_day < today
 }
 
 // These are several different residents, in no ring, who would each take the next one's space.

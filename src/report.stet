@@ -1,9 +1,10 @@
 // What a resident reads at the terminal.
+import time { Date }
 import ./group { Group, Refusal, next_space }
 import ./resident { Name, Resident, Space }
 
 // Says where one member of the group stands.
-pub fn status(group: Group, unit: Name) -> Text {
+pub fn status(group: Group, unit: Name, today: Date) -> Text {
   at = group.members.find_where(each => each.unit == unit) else panic("it's the unit's group")
   member = group.members[at]
   var lines: List<Text> = ["{unit} has space {describe(member.space)}."]
@@ -14,15 +15,15 @@ pub fn status(group: Group, unit: Name) -> Text {
     lines.push("No wishes.")
   } else {
     lines.push("Wishes: {member.wishes.join(" ")}")
-    lines.append(if group.is_ring() { ring_lines(group, at) } else { ["No ring yet."] })
+    lines.append(if group.is_ring() { ring_lines(group, at, today) } else { ["No ring yet."] })
   }
 
   lines.join("\n")
 }
 
-fn ring_lines(ring: Group, reader: Size) -> List<Text> {
+fn ring_lines(ring: Group, reader: Size, today: Date) -> List<Text> {
   members = ring.members
-  var lines: List<Text> = [heading(ring)]
+  var lines: List<Text> = [heading(ring, today)]
   for at, member in members {
     answer = if member.has_confirmed { "confirmed" } else { "waiting" }
     lines.push(
@@ -30,16 +31,17 @@ fn ring_lines(ring: Group, reader: Size) -> List<Text> {
     )
   }
 
-  if not members[reader].has_confirmed {
+  if not members[reader].has_confirmed and ring.expired_after(today) is none {
     lines.push("To agree: confirm {members[reader].unit} {next_space(members, reader).name}")
   }
 
   lines
 }
 
-fn heading(ring: Group) -> Text {
+fn heading(ring: Group, today: Date) -> Text {
   last_day = ring.last_day() else return "In a ring of {ring.members.size}:"
-  "In a ring of {ring.members.size}, until {last_day}:"
+  term = if ring.expired_after(today) is none { "until" } else { "expired after" }
+  "In a ring of {ring.members.size}, {term} {last_day}:"
 }
 
 fn describe(space: Space) -> Text {
@@ -57,6 +59,7 @@ pub fn refusal(reason: Refusal) -> Text {
     :own_space(space) => "{space} is your own space"
     :not_accessible(space) => "you need an accessible space, and {space} isn't one"
     :not_offered(space) => "no ring offers you {space} now"
+    :expired(last_day) => "your ring expired after {last_day}"
     :too_late(space) => "too late: your ring is complete, and your space is now {space}"
   }
 }

@@ -19,15 +19,16 @@ pub data Outcome { was: Resident, group: Group }
 pub fn act(shared: SharedFolder, unit: Name, action: Action) -> Outcome {
   claim locks.are_all_released()
 
-  claim before Group.apply(applied_to, actor, asked) {
+  claim before Group.apply(applied_to, actor, asked, today) {
     asked == action
+      and today == shared.today
       and applied_to.members.get(actor)?.unit == unit
       and are_current(applied_to.members)
   }
 
   // What's saved is what the action made, and the resident is only told of it once it's saved.
   claim before save_changes(_, was, saved) {
-    are_current(was) and any Group.apply(applied, _, _) returned _ { applied.members == saved }
+    are_current(was) and any Group.apply(applied, _, _, _) returned _ { applied.members == saved }
   }
 
   claim if succeeds {
@@ -59,7 +60,7 @@ pub fn act(shared: SharedFolder, unit: Name, action: Action) -> Outcome {
     was = locked.read_records(units)
     var now = Group.of(was) else fail Disagreement { record }
     actor = units.find(unit) else panic("a unit is in its own group")
-    now.apply(actor, action)
+    now.apply(actor, action, shared.today)
     save_changes(locked, was, now.members)
     return Outcome { was: was[actor], group: now }
   }
