@@ -73,6 +73,8 @@ pub fn next_space(members: [Resident], at: Size) -> read Space {
 
 pub fn Group.is_ring(self) -> Bool { not are_free(@members) }
 
+pub fn Group.units(self) -> List<Name> { @members.map(member => member.unit) }
+
 pub fn Group.last_day(self) -> Date? {
   if @is_ring() { @members[0].last_day } else { none }
 }
@@ -369,19 +371,25 @@ fn call_off_if_broken(edit members: List<Resident>) {
   if not can_trade(members) { members = members.map(member => member.freed()) }
 }
 
-// Of all the records at one moment, returns those that name a ring whose records disagree.
-pub fn disagreeing_records(records: [Resident]) -> List<Resident> {
+// Of all the records at one moment, returns the rings that agree, in their first members' order.
+pub fn rings_among(records: [Resident]) -> List<Group> {
   var positions = Map<Name, Size>()
   for at, record in records { positions[record.unit] = at }
 
   // Each ring is tried once, as its first member has it.
-  var agreeing = Set<Name>()
+  var rings = List<Group>()
   for record in records {
     if record.ring.first() != record.unit { continue }
     members = record.ring.filter_map(unit => positions.get(unit)).map(at => records[at])
-    if Group.of(members) is not none { agreeing.extend(record.ring) }
+    if Group.of(members) is some(ring) { rings.push(ring) }
   }
 
+  rings
+}
+
+// Given the rings that agree, returns the records that name any other.
+pub fn disagreeing_records(records: [Resident], rings: [Group]) -> List<Resident> {
+  agreeing = Set.of(rings.flat_map(ring => ring.units()))
   records.filter(record => not record.ring.is_empty() and not agreeing.has(record.unit))
 }
 

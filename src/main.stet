@@ -7,12 +7,12 @@ import io
 import system
 import ./calendar { Today }
 import ./folder { LockedFolder, SharedFolder }
-import ./group { Action }
+import ./group { Action, Group }
 import ./journal
 import ./locks
 import ./promises { nobody_moves }
 import ./report
-import ./resident { Name }
+import ./resident { Name, Resident }
 import ./roster
 import ./store
 
@@ -73,6 +73,7 @@ type Command =
   | need(unit: Name, answer: roster.Answer)   // say if you need an accessible space: yes or no
   | show(unit: Name)                          // print a resident's space, wishes and ring
   | list                                      // print who has which space, as CSV
+  | rings                                     // print the members of each ring, as CSV
 
 type Spaces = List<Name> where it.size > 0
 
@@ -97,6 +98,7 @@ fn run(options: Options, today: Today) {
     :need(unit, answer) => act(open(options, today), unit, :set_need(answer is :yes))
     :show(unit) => act(open(options, today), unit, :look)
     :list => list(open(options, today))
+    :rings => list_rings(open(options, today))
   }
 }
 
@@ -148,7 +150,18 @@ fn act(shared: SharedFolder, unit: Name, action: Action) {
 fn list(shared: SharedFolder) {
   records = store.snapshot(shared)
   io.write_stdout(roster.format(records))
-  for record in group.disagreeing_records(records) {
+  warn_of_disagreements(records, group.rings_among(records))
+}
+
+fn list_rings(shared: SharedFolder) {
+  records = store.snapshot(shared)
+  rings = group.rings_among(records)
+  io.write_stdout(report.rings_table(rings))
+  warn_of_disagreements(records, rings)
+}
+
+fn warn_of_disagreements(records: [Resident], rings: [Group]) {
+  for record in group.disagreeing_records(records, rings) {
     io.print_error("swapring: warning: {report.disagreement(record)}")
   }
 }

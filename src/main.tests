@@ -53,6 +53,7 @@ test "every command names a folder that it can't use" with scenarios {
       "need 101 yes",
       "show 101",
       "list",
+      "rings",
     )
     outcome = run_command("{path} {command}")
     expect outcome.exit_code == 3 and outcome.stderr.starts_with("swapring: \"{path}\": ")

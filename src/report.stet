@@ -1,7 +1,9 @@
-// What a resident reads at the terminal.
+// What residents and the office read at the terminal.
+import csv
 import time { Date }
 import ./group { Group, Refusal, next_space }
 import ./resident { Name, Resident, Space }
+import ./roster { yes_or_no }
 
 // Says where one member of the group stands.
 pub fn status(group: Group, unit: Name, today: Date) -> Text {
@@ -73,4 +75,25 @@ pub fn disagreement(record: Resident) -> Text {
   }
 
   "{problem}. To leave it: withdraw {unit}"
+}
+
+// CSV, with a row for each member of each ring.
+pub fn rings_table(rings: [Group]) -> Text {
+  var out = csv.Writer.for_programs(',', line_ending: :lf)
+  out.write_row(["ring", "unit", "from", "to", "confirmed", "last_day"])
+  for index, ring in rings {
+    last_day = if ring.last_day() is some(day) { "{day}" } else { "" }
+    for at, member in ring.members {
+      out.write_row([
+        "{index + 1}",
+        member.unit,
+        member.space.name,
+        next_space(ring.members, at).name,
+        yes_or_no(member.has_confirmed),
+        last_day,
+      ])
+    }
+  }
+
+  out.take_text()
 }

@@ -65,6 +65,6 @@ pub fn format(residents: [Resident]) -> Text {
   out.take_text()
 }
 
-fn yes_or_no(is_so: Bool) -> Text {
+pub fn yes_or_no(is_so: Bool) -> Text {
   if is_so { "yes" } else { "no" }
 }
