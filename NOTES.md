@@ -76,8 +76,8 @@ None.
 - `list` warns on standard error, in one line for each unit whose record names a ring that disagrees.
   It still prints the list, and exits with 0. A sound folder never gets a warning. `rings` and `sweep`
   warn in the same way, and leave that ring out.
-- A ring also disagrees if a member wouldn't take the space that it offers, or if a record's list of
-  members leaves out its own unit, repeats one or has an unknown one.
+- A ring also disagrees if a member is paused or wouldn't take the space that it offers, or if a
+  record's list of members leaves out its own unit, repeats one or has an unknown one.
 - A damaged record stops the commands that read it, which include every search, list,
   confirmation, `rings` and `sweep`. A damaged journal entry stops them all.
 - If two records hold one space, or a record's space isn't as the roster had it, every search, list,

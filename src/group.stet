@@ -12,6 +12,7 @@ import ./resident { Name, Resident, Space }
 // What one resident can ask for.
 pub type Action =
   | look
+  | resume
   | post(List<Space>)
   | withdraw(List<Name>)
   | withdraw_all
@@ -58,10 +59,12 @@ fn are_ring(members: [Resident]) -> Bool {
     and members.all(member => member.last_day == members[0].last_day)
 }
 
-// Whether there are several members, all different, who each want the next one's space.
+// Whether there are several members, all different and none paused, who each want the next one's
+// space.
 fn can_trade(members: [Resident]) -> Bool {
   members.size >= 2
     and are_different(members)
+    and members.all(member => not member.is_paused())
     and (every i in 0..members.size { members[i].wants(next_space(members, i)) })
 }
 
@@ -95,7 +98,7 @@ spec fn Group.refuses(self, actor: Int, action: Action, today: Date) -> Bool {
   member = @members.get(actor) else return true
   has_moved = member.moved_from is not none
   match action {
-    :look | :set_need(_) => false
+    :look | :resume | :set_need(_) => false
     :post(spaces) => any space in spaces {
       space.name == member.space.name or would_strand(member, space)
     }
@@ -111,7 +114,7 @@ spec fn Group.is_declined(self, actor: Int, action: Action) -> Bool {
   member = @members.get(actor) else return false
   offered = @members[if actor + 1 == @members.size { 0 } else { actor + 1 }].space
   match action {
-    :look | :post(_) | :confirm(_) => false
+    :look | :resume | :post(_) | :confirm(_) => false
     :withdraw(spaces) => spaces.has(offered.name)
     :withdraw_all => true
     :set_need(need) => need and member.space.is_accessible and not offered.is_accessible
@@ -152,6 +155,16 @@ pub fn Group.offer(edit self, offer_id: Uuid, today: Today) -> Bool {
   last_day = calendar.last_day_from(today)
   @members = @members.map(member => Resident { ..member, ring, offer_id, last_day })
   true
+}
+
+// Ends the ring if it has expired, and pauses the members who hadn't confirmed.
+pub fn Group.sweep(edit self, today: Today) {
+  if @expired_after(today) is some(last_day) {
+    @members = @members.map(member => Resident {
+      ..member.freed(),
+      missed_day: if member.has_confirmed { none } else { last_day },
+    })
+  }
 }
 
 // Carries out the action for the member at that position.
@@ -214,7 +227,7 @@ pub fn Group.apply(edit self, actor: Size, action: Action, today: Date) {
   claim every i, was in old @members {
     if completes {
       @members[i].wishes.is_empty()
-    } else if i != actor or action is :look | :confirm(_) | :set_need(_) {
+    } else if i != actor or action is :look | :resume | :confirm(_) | :set_need(_) {
       @members[i].wishes == was.wishes
     }
   }
@@ -251,6 +264,7 @@ pub fn Group.apply(edit self, actor: Size, action: Action, today: Date) {
 
   match action {
     :look => {}
+    :resume => @members[actor].missed_day = none
     :post(spaces) => @post(actor, spaces)
     :withdraw(spaces) => @withdraw(actor, spaces)
     :withdraw_all => @withdraw_all(actor)
@@ -272,6 +286,7 @@ fn Group.post(edit self, actor: Size, spaces: [Space]) {
 
   member.wishes = without_repeats(member.wishes + spaces.map(space => space.name))
   member.moved_from = none
+  member.missed_day = none
   prove every wish in was[actor].wishes { @members[actor].wishes.has(wish) }
   prove @members.map(each => each.unit) == was.map(each => each.unit)
 }

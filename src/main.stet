@@ -24,13 +24,17 @@ claim never uses journal.commit except [
 ]
 
 // Every change starts from current records.
-claim before store.save_changes(_, was, _) inside store.act, store.try_leave, store.try_offer {
+claim before store.save_changes(_, was, _) inside store.act,
+    store.try_leave,
+    store.try_offer,
+    store.sweep_ring {
   store.are_current(was)
 }
 
 claim before LockedFolder.read_records(_, units) inside store.act,
   store.try_leave,
   store.try_offer,
+  store.sweep_ring,
   store.snapshot { journal.are_settled(units) }
 
 // Nobody moves until the command has found that every resident has a space of their own.
@@ -74,6 +78,7 @@ type Command =
   | show(unit: Name)                          // print a resident's space, wishes and ring
   | list                                      // print who has which space, as CSV
   | rings                                     // print the members of each ring, as CSV
+  | sweep                                     // end expired rings, and offer new ones
 
 type Spaces = List<Name> where it.size > 0
 
@@ -99,6 +104,7 @@ fn run(options: Options, today: Today) {
     :show(unit) => act(open(options, today), unit, :look)
     :list => list(open(options, today))
     :rings => list_rings(open(options, today))
+    :sweep => sweep(open(options, today))
   }
 }
 
@@ -158,6 +164,24 @@ fn list_rings(shared: SharedFolder) {
   rings = group.rings_among(records)
   io.write_stdout(report.rings_table(rings))
   warn_of_disagreements(records, rings)
+}
+
+// Each ring is locked and saved by itself, so residents can act in between. Its line is written at
+// once, since the sweep may not get to finish.
+fn sweep(shared: SharedFolder) {
+  records = store.snapshot(shared)
+  rings = group.rings_among(records)
+  warn_of_disagreements(records, rings)
+
+  var expired = 0
+  for ring in rings {
+    if ring.expired_after(shared.today) is none { continue }
+    freed = store.sweep_ring(shared, ring.units()) else continue
+    io.write_stdout("{report.expired(freed)}\n")
+    expired += 1
+  }
+
+  io.write_stdout("Swept: {expired} expired, 0 offered.\n")
 }
 
 fn warn_of_disagreements(records: [Resident], rings: [Group]) {

@@ -54,6 +54,7 @@ test "every command names a folder that it can't use" with scenarios {
       "show 101",
       "list",
       "rings",
+      "sweep",
     )
     outcome = run_command("{path} {command}")
     expect outcome.exit_code == 3 and outcome.stderr.starts_with("swapring: \"{path}\": ")

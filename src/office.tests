@@ -1,8 +1,12 @@
 // The office's commands, through the real main. The simulated clock starts on 2027-03-01.
-import server/scenarios { CommandResult, check_concurrent, write_file }
+import tasks
+import server/scenarios {
+  CommandResult, check_all_or_nothing, check_concurrent, move_clock, power_loss, write_file,
+}
 import ./helpers {
-  alter_record, back_up, old_101, old_102, printed, restore, run_all, swapring, with_complex,
-  with_disagreeing_ring, with_last_to_confirm, with_ring,
+  alter_record, back_up, old_101, old_102, printed, restore, run_all, show_members, spaces,
+  is_in_ring, disagreeing, swapring, with_complex, with_disagreeing_ring, with_last_to_confirm,
+  with_ring,
 }
 
 const header = "ring,unit,from,to,confirmed,last_day"
@@ -66,8 +70,147 @@ test "damage that stops list stops the office's commands, before any change" wit
     }
 
     records = all_records()
-    outcome = swapring("rings")
+    outcome = swapring(each("rings", "sweep --today 2027-03-09"))
     expect outcome.exit_code == 3 and outcome == swapring("list")
     expect all_records() == records
+  })
+}
+
+const swept_nothing = printed("Swept: 0 expired, 0 offered.")
+
+fn is_paused(unit: Str) -> Bool { swapring("show {unit}").stdout.contains("Paused") }
+
+test "a sweep ends a ring after its last day, and pauses those who hadn't confirmed"
+    with scenarios {
+  with_ring(() => {
+    run_all(["confirm 102 C"])
+    records = all_records()
+    expect swapring("sweep --today 2027-03-08") == swept_nothing and all_records() == records
+
+    expect swapring("sweep --today 2027-03-09")
+      == printed("Expired: 101 102 103. Paused: 101 103.\nSwept: 1 expired, 0 offered.")
+    expect swapring("show 102") == printed("102 has space B.\nWishes: C\nNo ring yet.")
+    expect swapring("show 103") == printed("""
+      103 has space C.
+      Wishes: A
+      Paused: no confirmation by 2027-03-08. To go on: search 103
+      """)
+    expect swapring("sweep --today 2027-03-10") == swept_nothing
+  })
+}
+
+// 103 let the ring of 101, 102 and 103 expire.
+fn with_pause(scene: fn()) {
+  with_last_to_confirm(() => {
+    move_clock(8 * 24h)
+    run_all(["sweep"])
+    scene()
+  })
+}
+
+test "a resident's own search or post ends their pause, and makes a new offer" with scenarios {
+  with_pause(() => {
+    expect swapring(each("search 103", "post 103 A", "post 103 E")).stdout.ends_with("""
+      In a ring of 3, until 2027-03-16:
+        103: C -> A, waiting
+        101: A -> B, waiting
+        102: B -> C, waiting
+      To agree: confirm 103 A
+
+      """)
+  })
+}
+
+test "nothing else ends a pause, and nobody's search finds a paused resident" with scenarios {
+  with_pause(() => {
+    for refused in ["post 103 C", "post 103 Z", "confirm 103 A"] {
+      expect swapring(refused).exit_code == 1
+    }
+
+    run_all(["need 103 yes", "withdraw 103 E", "search 101", "post 102 C", "sweep"])
+    expect is_paused("103") and swapring("rings") == printed(header)
+    expect swapring("withdraw 103").stdout.ends_with("No wishes.\n")
+  })
+}
+
+test "a search that damage stops doesn't end the pause" with scenarios {
+  with_pause(() => {
+    restore("105", "")
+    expect swapring("search 103").exit_code == 3 and is_paused("103")
+  })
+}
+
+test "two paused residents who search at once don't miss their ring" with scenarios {
+  with_ring(() => {
+    run_all(["confirm 102 C", "sweep --today 2027-03-09"])
+    simulate(
+      only: [],
+      () => tasks.all(() => run_all(["search 101"]), () => run_all(["search 103"])),
+    )
+    expect is_in_ring("102")
+  })
+}
+
+test "a ring with a paused member disagrees" with scenarios {
+  with_ring(() => {
+    alter_record("101", `"wishes"`, `"missed_day":"2027-02-01","wishes"`)
+    expect swapring(each("search 101", "confirm 101 B")) == disagreeing("101")
+  })
+}
+
+test "a sweep moves nobody, even if restored records show that all have confirmed" with scenarios {
+  with_last_to_confirm(() => {
+    alter_record("103", `"has_confirmed":false`, `"has_confirmed":true`)
+    expect swapring("sweep --today 2027-03-09").stdout
+      .starts_with("Expired: 101 102 103. Paused: nobody.\n")
+    expect spaces() == "ABCDE"
+  })
+}
+
+test "a sweep leaves a ring that disagrees alone, and warns as list does" with scenarios {
+  with_disagreeing_ring(() => {
+    run_all(["post 101 E", "post 105 A"])
+    held = ["102", "103"].map(back_up)
+    warnings = swapring("list").stderr
+    expect swapring("sweep --today 2027-03-09") == CommandResult {
+      stdout: "Expired: 105 101. Paused: 105 101.\nSwept: 1 expired, 0 offered.\n",
+      stderr: warnings,
+    }
+
+    expect ["102", "103"].map(back_up) == held
+  })
+}
+
+test "whatever fails, a sweep ends a ring with its pauses or not at all" with scenarios {
+  with_last_to_confirm(
+    () => check_all_or_nothing("lot sweep --today 2027-03-09", reads: show_members)
+  )
+}
+
+test "a sweep takes turns with a command on the ring's last day, or another sweep" with scenarios {
+  with_last_to_confirm(() => {
+    sweep = "lot sweep --today 2027-03-09"
+    other = each("lot confirm 103 A --today 2027-03-08", "lot withdraw 101", "lot rings", sweep)
+    (first, second) = each((sweep, other), (other, sweep))
+    check_concurrent(first, second, reads: show_members, busy: ["is busy"])
+  })
+}
+
+test "whatever fails as a sweep races the last confirmation, neither is misled" with scenarios {
+  with_last_to_confirm(() => {
+    (confirmed, swept) = simulate(
+      () => tasks.all(
+        () => swapring("confirm 103 A --today 2027-03-08"),
+        () => swapring("sweep --today 2027-03-09"),
+      )
+    )
+    power_loss()
+
+    outcome = (spaces(), is_paused("103"))
+    expect outcome is ("ABCDE", _) | ("BCADE", false)
+    if confirmed.exit_code == 0 { expect outcome is ("BCADE", false) }
+    if confirmed.exit_code == 1 or swept.stdout.contains("Expired") {
+      expect outcome is ("ABCDE", true)
+    }
   })
 }

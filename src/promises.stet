@@ -21,11 +21,13 @@ pub spec fn has_expired(resident: Resident, today: Date) -> Bool {
   resident.ring.size > 0 and resident.last_day is some(last_day) and last_day < today
 }
 
-// These are several different residents, in no ring, who would each take the next one's space.
+// These are several different residents, neither in a ring nor paused, who would each take the next
+// one's space.
 pub spec fn could_be_ring(residents: [Resident]) -> Bool {
   residents.size >= 2 and every i, resident in residents {
     next = residents[if i + 1 == residents.size { 0 } else { i + 1 }].space
     resident.ring.is_empty()
+      and resident.missed_day is none
       and (every j in 0..i { residents[j].unit != resident.unit })
       and next.name != resident.space.name
       and resident.wishes.has(next.name)

@@ -17,10 +17,15 @@ pub fn status(group: Group, unit: Name, today: Date) -> Text {
     lines.push("No wishes.")
   } else {
     lines.push("Wishes: {member.wishes.join(" ")}")
-    lines.append(if group.is_ring() { ring_lines(group, at, today) } else { ["No ring yet."] })
+    lines.append(if group.is_ring() { ring_lines(group, at, today) } else { [why_no_ring(member)] })
   }
 
   lines.join("\n")
+}
+
+fn why_no_ring(member: Resident) -> Text {
+  missed_day = member.missed_day else return "No ring yet."
+  "Paused: no confirmation by {missed_day}. To go on: search {member.unit}"
 }
 
 fn ring_lines(ring: Group, reader: Size, today: Date) -> List<Text> {
@@ -75,6 +80,15 @@ pub fn disagreement(record: Resident) -> Text {
   }
 
   "{problem}. To leave it: withdraw {unit}"
+}
+
+// Says that a sweep has ended a ring, given its members' new records.
+pub fn expired(members: [Resident]) -> Text {
+  "Expired: {list_units(members)}. Paused: {list_units(members.filter(each => each.is_paused()))}."
+}
+
+fn list_units(members: [Resident]) -> Text {
+  if members.is_empty() { "nobody" } else { members.map(member => member.unit).join(" ") }
 }
 
 // CSV, with a row for each member of each ring.

@@ -29,6 +29,7 @@ pub data Resident {
   last_day: Date? = none,  // That offer's. An older version's offer has none until a sweep.
   has_confirmed: Bool = false,  // Whether they've agreed to their move in that offer.
   moved_from: Name? = none,  // Their old space, from when a ring completes until they next post.
+  missed_day: Date? = none,  // The last day that they let pass, until they next post or search.
 }
 
 pub Resident is Json { is_saved = true }
@@ -45,6 +46,8 @@ pub fn Resident.can_move_to(self, space: Space) -> Bool {
 pub fn Resident.wants(self, space: Space) -> Bool {
   @wishes.has(space.name) and @can_move_to(space)
 }
+
+pub fn Resident.is_paused(self) -> Bool { @missed_day is not none }
 
 pub fn Resident.names_same_offer(self, other: Resident) -> Bool {
   @ring == other.ring and @offer_id == other.offer_id

@@ -108,17 +108,26 @@ fn try_leave(shared: SharedFolder, record: Resident) -> Group? {
   Group.of([now[actor]]) else panic("one free resident is a group")
 }
 
-// Searches for a ring that the unit can be in, and holds its members in it.
+// Ends the unit's pause, searches for a ring that it can be in, and holds its members in it.
 pub fn offer_ring(shared: SharedFolder, unit: Name) {
-  // An offer only fails if another terminal has changed one of its records since they were read.
-  while search.find_ring(free_residents(shared), unit) is some(ring) {
+  loop {
+    records = checked_records(shared)
+
+    // The records are read again afterward. So if two people who could share a ring resume at the
+    // same time, at least one of them sees it.
+    if records.any(record => record.unit == unit and record.is_paused()) {
+      _ = act(shared, unit, :resume)
+      continue
+    }
+
+    // An offer only fails if another terminal has changed one of its records since they were read.
+    ring = search.find_ring(available_residents(records), unit) else return
     if try_offer(shared, ring) { return }
   }
 }
 
-fn free_residents(shared: SharedFolder) -> List<Resident> {
-  var records = checked_records(shared)
-  records.retain(record => record.ring.is_empty())
+fn available_residents(take records: List<Resident>) -> List<Resident> {
+  records.retain(record => record.ring.is_empty() and not record.is_paused())
   records
 }
 
@@ -152,6 +161,20 @@ fn try_offer(shared: SharedFolder, ring: [Name]) -> Bool {
   if not now.offer(uuid.v4(Random.bytes(16)), shared.today) { return false }
   save_changes(locked, was, now.members)
   true
+}
+
+// Sweeps the ring that these units were in a moment ago. If that ends it, returns their new
+// records.
+pub fn sweep_ring(shared: SharedFolder, units: [Name]) -> List<Resident>? {
+  claim if succeeds { locks.are_all_released() }
+
+  locked = journal.lock_settled(shared, units)
+  was = locked.read_records(units)
+  var now = try Group.of(was)  // It may have ended, and some of them joined another ring.
+  has_expired = now.expired_after(shared.today) is not none
+  now.sweep(shared.today)
+  save_changes(locked, was, now.members)
+  if has_expired { now.members } else { none }
 }
 
 // These records were read under the locks that are still held, and no change has been saved since.
