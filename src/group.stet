@@ -157,13 +157,23 @@ pub fn Group.offer(edit self, offer_id: Uuid, today: Today) -> Bool {
   true
 }
 
-// Ends the ring if it has expired, and pauses the members who hadn't confirmed.
+pub fn Group.needs_sweep(self, today: Date) -> Bool {
+  @expired_after(today) is not none or @lacks_last_day()
+}
+
+fn Group.lacks_last_day(self) -> Bool { @is_ring() and @last_day() is none }
+
+// Ends the ring if it has expired, and pauses the members who hadn't confirmed. An older version's
+// ring is given a last day.
 pub fn Group.sweep(edit self, today: Today) {
   if @expired_after(today) is some(last_day) {
     @members = @members.map(member => Resident {
       ..member.freed(),
       missed_day: if member.has_confirmed { none } else { last_day },
     })
+  } else if @lacks_last_day() {
+    last_day = calendar.last_day_from(today)
+    @members = @members.map(member => Resident { ..member, last_day })
   }
 }
 

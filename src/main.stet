@@ -175,7 +175,7 @@ fn sweep(shared: SharedFolder) {
 
   var expired = 0
   for ring in rings {
-    if ring.expired_after(shared.today) is none { continue }
+    if not ring.needs_sweep(shared.today) { continue }
     freed = store.sweep_ring(shared, ring.units()) else continue
     io.write_stdout("{report.expired(freed)}\n")
     expired += 1

@@ -214,3 +214,36 @@ test "whatever fails as a sweep races the last confirmation, neither is misled" 
     }
   })
 }
+
+fn with_older_ring(scene: fn()) {
+  with_complex(() => {
+    restore("101", old_101)
+    restore("102", old_102)
+    scene()
+  })
+}
+
+test "a sweep gives an older ring its last day once, and keeps its confirmations" with scenarios {
+  with_older_ring(() => {
+    for today in ["2027-01-08", "2027-01-15", "2027-01-01"] {
+      expect swapring("sweep --today {today}") == swept_nothing
+      expect swapring("rings")
+        == printed("{header}\n1,102,B,A,no,2027-01-15\n1,101,A,B,yes,2027-01-15")
+    }
+
+    run_all(["confirm 102 A --today 2027-01-15"])
+    expect spaces() == "BACDE"
+  })
+}
+
+test "whatever fails, all of an older ring gets its last day or none does" with scenarios {
+  with_older_ring(() => check_all_or_nothing("lot sweep", reads: show_members))
+}
+
+test "giving a ring its last day and any other command take turns" with scenarios {
+  with_older_ring(() => {
+    other = each("lot confirm 102 A", "lot withdraw 101", "lot sweep --today 2027-03-02")
+    (first, second) = each(("lot sweep", other), (other, "lot sweep"))
+    check_concurrent(first, second, reads: show_members, busy: ["is busy"])
+  })
+}
