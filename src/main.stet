@@ -181,7 +181,13 @@ fn sweep(shared: SharedFolder) {
     expired += 1
   }
 
-  io.write_stdout("Swept: {expired} expired, 0 offered.\n")
+  var offered = 0
+  store.offer_all_rings(shared, ring => {
+    io.write_stdout("{report.offered(ring, calendar.last_day_from(shared.today))}\n")
+    offered += 1
+  })
+
+  io.write_stdout("Swept: {expired} expired, {offered} offered.\n")
 }
 
 fn warn_of_disagreements(records: [Resident], rings: [Group]) {

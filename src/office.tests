@@ -6,7 +6,7 @@ import server/scenarios {
 import ./helpers {
   alter_record, back_up, old_101, old_102, printed, restore, run_all, show_members, spaces,
   is_in_ring, disagreeing, swapring, with_complex, with_disagreeing_ring, with_last_to_confirm,
-  with_ring,
+  with_ring, with_roster, stopped,
 }
 
 const header = "ring,unit,from,to,confirmed,last_day"
@@ -245,5 +245,143 @@ test "giving a ring its last day and any other command take turns" with scenario
     other = each("lot confirm 102 A", "lot withdraw 101", "lot sweep --today 2027-03-02")
     (first, second) = each(("lot sweep", other), (other, "lot sweep"))
     check_concurrent(first, second, reads: show_members, busy: ["is busy"])
+  })
+}
+
+// The ticket's folder has an older version's ring, and three residents who could share another.
+fn with_six(scene: fn()) {
+  with_roster(() => {
+    rows = ["101,A", "102,B", "103,C", "104,D", "105,E", "106,F"].map(row => "{row},no,no\n")
+    write_file("roster.csv", "unit,space,accessible,needs_accessible\n{rows.join("")}")
+    run_all(["init roster.csv"])
+    restore("101", old_101.replace(`["B"]`, `["B","C"]`))
+    restore("102", old_102)
+    for (unit, wish) in [("103", "A"), ("104", "E"), ("105", "F"), ("106", "D")] {
+      alter_record(unit, `"wishes":[]`, "\"wishes\":[\"{wish}\"]")
+    }
+
+    scene()
+  })
+}
+
+test "sweeps offer, expire and offer again, as in the ticket" with scenarios {
+  with_six(() => {
+    expect swapring("sweep --today 2027-01-08")
+      == printed("Offered: 104 105 106, until 2027-01-15.\nSwept: 0 expired, 1 offered.")
+    expect swapring("confirm 105 F --today 2027-01-15") == printed("""
+      105 has space E.
+      Wishes: F
+      In a ring of 3, until 2027-01-15:
+        104: D -> E, waiting
+        105: E -> F, confirmed
+        106: F -> D, waiting
+      """)
+    expect swapring("confirm 102 A --today 2027-01-16")
+      == stopped(1, "your ring expired after 2027-01-15")
+    expect swapring("rings --today 2027-01-16") == printed("""
+      {header}
+      1,102,B,A,no,2027-01-15
+      1,101,A,B,yes,2027-01-15
+      2,104,D,E,no,2027-01-15
+      2,105,E,F,yes,2027-01-15
+      2,106,F,D,no,2027-01-15
+      """)
+    expect swapring("sweep --today 2027-01-16") == printed("""
+      Expired: 102 101. Paused: 102.
+      Expired: 104 105 106. Paused: 104 106.
+      Offered: 101 103, until 2027-01-23.
+      Swept: 2 expired, 1 offered.
+      """)
+    expect swapring("show 102 --today 2027-01-17") == printed("""
+      102 has space B.
+      Wishes: A
+      Paused: no confirmation by 2027-01-15. To go on: search 102
+      """)
+    expect swapring("search 104 --today 2027-01-17")
+      == printed("104 has space D.\nWishes: E\nNo ring yet.")
+    expect swapring("post 106 D --today 2027-02-25") == printed("""
+      Posted.
+      106 has space F.
+      Wishes: D
+      In a ring of 3, until 2027-03-04:
+        106: F -> D, waiting
+        104: D -> E, waiting
+        105: E -> F, waiting
+      To agree: confirm 106 D
+      """)
+  })
+}
+
+// A sweep has to end the ring of 102 and 101, and then offer two.
+fn with_sweep_due(scene: fn()) {
+  with_six(() => {
+    for unit in ["101", "102"] {
+      alter_record(unit, `"ring"`, `"last_day":"2027-02-28","ring"`)
+    }
+
+    scene()
+  })
+}
+
+const due_lines: List<Text> = [
+  "Expired: 102 101. Paused: 102.",
+  "Offered: 101 103, until 2027-03-08.",
+  "Offered: 104 105 106, until 2027-03-08.",
+]
+
+fn ring_lines(first: CommandResult, second: CommandResult) -> List<Text> {
+  both = first.stdout + second.stdout
+  both.lines().filter(line => not line.starts_with("Swept")).map(line => "{line}").sorted()
+}
+
+fn check_swept() {
+  expect is_paused("102")
+  expect swapring("rings") == printed("""
+    {header}
+    1,101,A,C,no,2027-03-08
+    1,103,C,A,no,2027-03-08
+    2,104,D,E,no,2027-03-08
+    2,105,E,F,no,2027-03-08
+    2,106,F,D,no,2027-03-08
+    """)
+}
+
+test "whatever stops a sweep, another does the rest" with scenarios {
+  with_sweep_due(() => {
+    first = simulate(() => swapring("sweep"))
+    power_loss()
+    second = swapring("sweep")
+    told = ring_lines(first, second)
+    expect second.exit_code == 0 and told == due_lines.filter(line => told.has(line))
+    check_swept()
+  })
+}
+
+test "two sweeps at once do the work of one" with scenarios {
+  with_sweep_due(() => {
+    (first, second) =
+      simulate(only: [], () => tasks.all(() => swapring("sweep"), () => swapring("sweep")))
+    expect first.exit_code == 0 and second.exit_code == 0 and first.stderr + second.stderr == ""
+    expect ring_lines(first, second) == due_lines
+    check_swept()
+  })
+}
+
+test "a sweep that loses a member to a withdrawal goes on to the next ring" with scenarios {
+  with_sweep_due(() => {
+    alter_record("105", `["F"]`, `["D","F"]`)
+    delay = 10ms * each(0..30)
+    (swept, withdrawn) = tasks.all(
+      () => swapring("sweep"),
+      () => {
+        _ = tasks.sleep(delay)
+        swapring("withdraw 105 D")
+      },
+    )
+    expect swept.stdout.ends_with("Swept: 1 expired, 2 offered.\n") and withdrawn.exit_code == 0
+
+    // If the ring of two was offered first, then the withdrawal called it off.
+    expect is_in_ring("104") != swept.stdout.contains("Offered: 104 105,")
+    expect is_in_ring("104") == is_in_ring("106")
   })
 }

@@ -91,6 +91,10 @@ fn list_units(members: [Resident]) -> Text {
   if members.is_empty() { "nobody" } else { members.map(member => member.unit).join(" ") }
 }
 
+pub fn offered(ring: [Name], last_day: Date) -> Text {
+  "Offered: {ring.join(" ")}, until {last_day}."
+}
+
 // CSV, with a row for each member of each ring.
 pub fn rings_table(rings: [Group]) -> Text {
   var out = csv.Writer.for_programs(',', line_ending: :lf)

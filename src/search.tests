@@ -12,7 +12,7 @@ fn with_wishes(wishes: [List<Int>]) -> List<Resident> {
 }
 
 fn ring_of_first(wishes: [List<Int>]) -> Text {
-  (find_ring(with_wishes(wishes), "0") else ["none"]).join(" ")
+  (Pool.of(with_wishes(wishes)).find_ring("0") else ["none"]).join(" ")
 }
 
 test "the shortest ring wins, and then the earliest wish" {
@@ -59,12 +59,25 @@ test "agrees with trying every ring" (seed: u64) {
   }
 
   shortest = [2, 3, 4, 5].first_where(size => can_close(residents, [0], size))
-  found = find_ring(residents, "0")
+  found = Pool.of(residents).find_ring("0")
   expect found?.size == shortest
 
   ring = (found else return).map(unit => unit.to_int() else panic("the units are numbers"))
   expect ring[0] == 0
   for at, member in ring {
     expect would_take(residents[member], residents[ring[(at + 1) % ring.size]])
+  }
+}
+
+test "removing residents is like never having had them" (seed: u64) {
+  var rng = random.new(seed)
+  residents = with_wishes(List.filled_by(9, _ => List.filled_by(3, _ => rng.below(9))))
+  removed = List.filled_by(3, _ => residents[rng.below(9)].unit)
+  var pool = Pool.of(residents)
+  pool.remove(removed)
+
+  others = Pool.of(residents.filter(each => not removed.has(each.unit)))
+  for each in residents {
+    expect pool.find_ring(each.unit) == others.find_ring(each.unit)
   }
 }

@@ -1,5 +1,6 @@
 // Reads and changes records while other terminals do too. Each public function here locks what it
 // needs, and has let go by the time that it returns.
+import io
 import uuid
 import ./folder { Complex, Entry, LockedFolder, SharedFolder }
 import ./group { Action, Group }
@@ -7,7 +8,7 @@ import ./journal
 import ./locks
 import ./promises { ends_only_own_offer, have_own_spaces, is_fair, is_whole_change }
 import ./resident { Name, Resident }
-import ./search
+import ./search { Pool }
 
 // This record names a ring whose members' records don't fit it.
 pub data Disagreement { record: Resident }
@@ -121,14 +122,31 @@ pub fn offer_ring(shared: SharedFolder, unit: Name) {
     }
 
     // An offer only fails if another terminal has changed one of its records since they were read.
-    ring = search.find_ring(available_residents(records), unit) else return
+    ring = available_residents(records).find_ring(unit) else return
     if try_offer(shared, ring) { return }
   }
 }
 
-fn available_residents(take records: List<Resident>) -> List<Resident> {
+// Offers each available resident, in the roster's order, the ring that their search would find.
+pub fn offer_all_rings(shared: SharedFolder, on_offer: fn([Name]) fails io.Error) {
+  var pool = available_residents(checked_records(shared))
+  for unit in shared.complex.units {
+    while pool.find_ring(unit) is some(ring) {
+      if try_offer(shared, ring) {
+        on_offer(ring)
+        pool.remove(ring)
+      } else {
+        // Reading every record is slow, so it's only repeated when another terminal gets in the
+        // way.
+        pool = available_residents(checked_records(shared))
+      }
+    }
+  }
+}
+
+fn available_residents(take records: List<Resident>) -> Pool {
   records.retain(record => record.ring.is_empty() and not record.is_paused())
-  records
+  Pool.of(records)
 }
 
 // Returns every record, or fails if they don't fit together. It seldom takes locks, so that it
