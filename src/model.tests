@@ -15,6 +15,7 @@ data Person {
   last_day: Int = 0,  // Of their latest offer.
   has_confirmed: Bool = false,
   left: Int? = none,  // The space that they've just moved out of.
+  is_paused: Bool = false,
 }
 
 data Model { people: List<Person>, rings: List<List<Int>> = [], today: Int = 0 }
@@ -37,6 +38,7 @@ fn Model.has_expired(self, who: Int) -> Bool {
 // Tries every way to extend the path to a ring of that size, with the earliest wishes first.
 fn Model.close(self, path: [Int], size: Int) -> List<Int>? {
   last = path[path.size - 1]
+  if @people[last].is_paused { return none }
   for wish in @people[last].wishes {
     holder = @people.find_where(person => person.space == wish) else panic("no space is vacant")
     if @would_strand(last, wish) or @offered(holder) is not none { continue }
@@ -50,6 +52,11 @@ fn Model.close(self, path: [Int], size: Int) -> List<Int>? {
 }
 
 fn Model.search(edit self, who: Int) {
+  @people[who].is_paused = false
+  @offer(who)
+}
+
+fn Model.offer(edit self, who: Int) {
   for size in 2..=5 {
     if @close([who], size) is some(ring) {
       for member in ring { @people[member].last_day = @today + 7 }
@@ -105,6 +112,42 @@ fn Model.set_need(edit self, who: Int, needs_access: Bool) {
   if @offered(who) is some(offer) and @would_strand(who, offer) { @end_ring(who) }
 }
 
+fn names(people: [Int]) -> Text { people.map(who => "U{who}").join(" ") }
+
+// Returns what it prints.
+fn Model.sweep(edit self) -> Text {
+  var text = ""
+  expired = @rings.filter(ring => @has_expired(ring[0])).sorted()
+  for ring in expired {
+    silent = ring.filter(who => not @people[who].has_confirmed)
+    for who in silent { @people[who].is_paused = true }
+    @end_ring(ring[0])
+    text.add("Expired: {names(ring)}. Paused: {names(silent)}.\n")
+  }
+
+  kept = @rings.size
+  for who in 0..unit_count { @offer(who) }
+  for ring in @rings[kept..] {
+    text.add("Offered: {names(ring)}, until {date(@today + 7)}.\n")
+  }
+
+  "{text}Swept: {expired.size} expired, {@rings.size - kept} offered.\n"
+}
+
+fn Model.rings_table(self) -> Text {
+  var text = "ring,unit,from,to,confirmed,last_day\n"
+  for index, ring in @rings.sorted() {
+    for who in ring {
+      person = @people[who]
+      offer = @offered(who) else panic("they're in a ring")
+      text.add("{index + 1},U{who},S{person.space},S{offer},")
+      text.add("{yes_no(person.has_confirmed)},{date(person.last_day)}\n")
+    }
+  }
+
+  text
+}
+
 fn yes_no(is_so: Bool) -> Str {
   if is_so { "yes" } else { "no" }
 }
@@ -132,6 +175,10 @@ fn Model.status(self, who: Int) -> Text {
   if person.wishes.is_empty() { return "{text}No wishes.\n" }
 
   text.add("Wishes: {person.wishes.map(wish => "S{wish}").join(" ")}\n")
+  if person.is_paused {
+    return "{text}Paused: no confirmation by {date(person.last_day)}. To go on: search U{who}\n"
+  }
+
   ring = @rings.first_where(each => each.has(who)) else return "{text}No ring yet.\n"
   term = if @has_expired(who) { "expired after" } else { "until" }
   text.add("In a ring of {ring.size}, {term} {date(person.last_day)}:\n")
@@ -176,27 +223,69 @@ fn Model.step(edit self, who: Int, edit rng: random.Rng) -> (Text, Bool) {
   }
 }
 
-test "the program agrees with the model" with scenarios {
-  var rng = random.new(u64(each(0..12)))
+fn Model.run(self, command: Str) -> CommandResult {
+  run_command("--today {date(@today)} lot {command}")
+}
+
+// Has one resident give one command to both the model and the program.
+fn Model.compare_step(edit self, edit rng: random.Rng) {
+  who = rng.below(unit_count)
+  receipt = @post_receipt(who)
+  (command, is_accepted) = @step(who, edit rng)
+  outcome = @run(command)
+  expect outcome.exit_code == if is_accepted { 0 } else { 1 }
+  opening = if command.starts_with("post") { receipt } else { "" }
+  expect outcome.stdout == if is_accepted { opening + @status(who) } else { "" }
+  expect @run("list") == CommandResult { stdout: @roster() }
+}
+
+fn with_model(scene: fn(edit Model)) {
   var model = Model { people: List.filled_by(unit_count, space => Person { space }) }
   first_roster = model.roster()
   scenarios.run(swapring.main, autostart: false, files: [("roster.csv", first_roster)], () => {
     expect run_command("lot init roster.csv").exit_code == 0
+    scene(edit model)
+  })
+}
+
+test "the program agrees with the model" with scenarios {
+  var rng = random.new(u64(each(0..12)))
+  with_model((edit model) => {
     var moves = 0
     for _ in 0..150 {
       spaces_before = model.people.map(person => person.space)
       if rng.below(4) == 0 { model.today += 1 }
-      who = rng.below(unit_count)
-      receipt = model.post_receipt(who)
-      (command, is_accepted) = model.step(who, edit rng)
-      outcome = run_command("--today {date(model.today)} lot {command}")
-      expect outcome.exit_code == if is_accepted { 0 } else { 1 }
-      opening = if command.starts_with("post") { receipt } else { "" }
-      expect outcome.stdout == if is_accepted { opening + model.status(who) } else { "" }
-      expect run_command("lot list") == CommandResult { stdout: model.roster() }
+      model.compare_step(edit rng)
       if model.people.map(person => person.space) != spaces_before { moves += 1 }
     }
 
     expect moves > 0  // Otherwise this history would show little.
+  })
+}
+
+test "it agrees when the office sweeps, and terminals' dates differ" with scenarios {
+  var rng = random.new(u64(each(0..8)))
+  with_model((edit model) => {
+    var swept = ""
+    for _ in 0..25 {
+      // A sweep seldom has anything to offer unless people have several wishes.
+      for who in 0..unit_count {
+        space = rng.below(unit_count)
+        if model.post(who, space) { expect model.run("post U{who} S{space}").exit_code == 0 }
+      }
+
+      for _ in 0..8 {
+        model.today += rng.below(4) - 1
+        model.compare_step(edit rng)
+      }
+
+      expect model.run("rings") == CommandResult { stdout: model.rings_table() }
+      stdout = model.sweep()
+      expect model.run("sweep") == CommandResult { stdout }
+      swept.add(stdout)
+    }
+
+    // Otherwise this history would show little.
+    expect swept.contains("Expired") and swept.contains("Offered")
   })
 }
