@@ -81,6 +81,23 @@ def a_withdrawal_or_the_last_confirmation_wins():
         assert outcome in [(0, 1, MOVED), (1, 0, UNMOVED)], outcome
 
 
+def a_sweep_or_the_last_confirmation_wins():
+    for attempt in range(30):
+        folder = f"sweep{attempt}"
+        make_ring_but_one(folder)
+        commands = [("confirm", "U4", "S2"), ("sweep", "--today=2999-01-01")]
+        if attempt % 2:
+            commands.reverse()
+        processes = {words[0]: start(folder, PATIENT, *words) for words in commands}
+        swept = processes["sweep"].communicate()[0]
+        confirmed = finish(processes["confirm"])
+        outcome = (confirmed, spaces(folder), "Paused" in run(folder, "show", "U4"), swept)
+        assert outcome in [
+            (0, MOVED, False, "Swept: 0 expired, 0 offered.\n"),
+            (1, UNMOVED, True, "Expired: U4 U2 U3. Paused: U4.\nSwept: 1 expired, 0 offered.\n"),
+        ], outcome
+
+
 def busy_terminals_that_get_killed_keep_the_rules():
     count = 8
     make("crowd", count)
@@ -132,4 +149,5 @@ def busy_terminals_that_get_killed_keep_the_rules():
 
 a_held_record_stops_only_those_who_need_it()
 a_withdrawal_or_the_last_confirmation_wins()
+a_sweep_or_the_last_confirmation_wins()
 busy_terminals_that_get_killed_keep_the_rules()
