@@ -344,6 +344,24 @@ fn Group.set_need(edit self, actor: Size, needs_accessible: Bool) {
 fn Group.confirm(edit self, actor: Size, space: Name, today: Date) {
   require actor < @members.size
   claim is_fair(old @members, @members)
+  claim fails == (old self).refuses(actor, :confirm(space), today)
+
+  spec agrees = (old self).offers(actor, space) and not has_expired((old @members)[actor], today)
+  spec is_last = every i in 0..(old @members).size { i == actor or (old @members)[i].has_confirmed }
+  claim every i, before in old @members {
+    if agrees and is_last {
+      @members[i] == Resident {
+        ..before.freed(),
+        space: next_space(old @members, i),
+        wishes: [],
+        moved_from: before.space.name,
+      }
+    } else if agrees and i == actor {
+      @members[i] == Resident { ..before, has_confirmed: true }
+    } else {
+      @members[i] == before
+    }
+  }
 
   // Repeating a confirmation is harmless, even once the ring has completed.
   if @members[actor].moved_from is not none and @members[actor].space.name == space { return }
@@ -354,6 +372,7 @@ fn Group.confirm(edit self, actor: Size, space: Name, today: Date) {
   @members[actor].has_confirmed = true
   prove @members.map(each => each.space) == was.map(each => each.space)
   prove @members.map(each => each.unit) == was.map(each => each.unit)
+  prove are_different(@members)
   if @members.all(member => member.has_confirmed) { @members = completed(@members) }
 }
 
