@@ -12,5 +12,7 @@ pub fn today_in_korea(now: Moment) -> Today? { Today.of(time.date(now + korea_of
 
 // The last day of an offer that's made today.
 pub fn last_day_from(today: Today) -> Date {
+  claim result.day_number() == today.day_number() + 7
+
   today.plus_days(offer_days) else panic("dates go on until the year 9999")
 }

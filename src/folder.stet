@@ -63,6 +63,8 @@ pub type SharedFolder {
 // these.
 pub type LockedFolder { shared: read SharedFolder, locks: Locks, units: ProofOnly<List<Name>> }
 
+pub spec fn LockedFolder.today(self) -> Today { @shared.today }
+
 pub spec fn LockedFolder.holds(self, unit: Name) -> Bool { @units.has(unit) }
 
 pub spec fn LockedFolder.holds_all(self, records: [Resident]) -> Bool {
@@ -113,6 +115,7 @@ pub fn SharedFolder.spaces(self, names: [Name]) -> List<Space> {
 pub fn SharedFolder.lock(self, units: [Name]) -> LockedFolder {
   from self
   claim if succeeds { result.units == units and result.has_its_locks() }
+  claim if succeeds { result.today() == @today }
 
   for unit in units {
     if not @complex.units.has(unit) { fail Unknown.unit(unit) }

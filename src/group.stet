@@ -4,8 +4,8 @@ import time { Date }
 import uuid { Uuid }
 import ./calendar { Today }
 import ./promises {
-  could_be_ring, ends_only_own_offer, has_expired, is_fair, nobody_moves, whole_ring_moves,
-  would_strand,
+  could_be_ring, ends_only_own_offer, has_expired, is_fair, is_harmless_sweep, nobody_moves,
+  respects_last_days, whole_ring_moves, would_strand,
 }
 import ./resident { Name, Resident, Space }
 
@@ -166,6 +166,25 @@ fn Group.lacks_last_day(self) -> Bool { @is_ring() and @last_day() is none }
 // Ends the ring if it has expired, and pauses the members who hadn't confirmed. An older version's
 // ring is given a last day.
 pub fn Group.sweep(edit self, today: Today) {
+  claim is_fair(old @members, @members) and is_harmless_sweep(old @members, @members, today)
+  claim every i, was in old @members {
+    if has_expired(was, today) {
+      missed_day = if was.has_confirmed { none } else { was.last_day }
+      @members[i] == Resident {
+        ..was,
+        ring: [],
+        offer_id: none,
+        last_day: none,
+        has_confirmed: false,
+        missed_day,
+      }
+    } else if was.ring.size > 0 and was.last_day is none {
+      @members[i] == Resident { ..was, last_day: calendar.last_day_from(today) }
+    } else {
+      @members[i] == was
+    }
+  }
+
   if @expired_after(today) is some(last_day) {
     @members = @members.map(member => Resident {
       ..member.freed(),
@@ -174,6 +193,8 @@ pub fn Group.sweep(edit self, today: Today) {
   } else if @lacks_last_day() {
     last_day = calendar.last_day_from(today)
     @members = @members.map(member => Resident { ..member, last_day })
+    prove @members.map(each => each.unit) == (old @members).map(each => each.unit)
+    prove can_trade(@members)
   }
 }
 
@@ -269,6 +290,17 @@ pub fn Group.apply(edit self, actor: Size, action: Action, today: Date) {
       @members[i].moved_from is none
     } else {
       @members[i].moved_from == was.moved_from
+    }
+  }
+
+  claim respects_last_days(old @members, @members, today)
+
+  // No action pauses anyone, and a pause lasts until that resident's own post or search.
+  claim every i, was in old @members {
+    if succeeds and i == actor and action is :post(_) | :resume {
+      @members[i].missed_day is none
+    } else {
+      @members[i].missed_day == was.missed_day
     }
   }
 

@@ -70,6 +70,7 @@ pub fn lock_settled(shared: SharedFolder, units: [Name]) -> LockedFolder {
   from shared
   claim before commit(_, entry) { was_in_journal(entry) }
   claim if succeeds { are_settled(units) }
+  claim if succeeds { result.today() == shared.today }
   claim if succeeds {
     every unit in units { result.holds(unit) }
   }

@@ -10,7 +10,7 @@ import ./folder { LockedFolder, SharedFolder }
 import ./group { Action, Group }
 import ./journal
 import ./locks
-import ./promises { nobody_moves }
+import ./promises { is_harmless_sweep, nobody_moves }
 import ./report
 import ./resident { Name, Resident }
 import ./roster
@@ -94,6 +94,13 @@ table Exit | code: u8 {
 }
 
 fn run(options: Options, today: Today) {
+  // Only a resident's own post or search asks for their pause to end.
+  claim before store.act(_, unit, action) {
+    if action is :post(_) | :resume {
+      options.command is :post(asker, _) | :search(asker) and asker == unit
+    }
+  }
+
   match options.command {
     :init(roster_file) => init(options.folder.path(), roster_file.path())
     :post(unit, spaces) => post(open(options, today), unit, spaces)
@@ -169,6 +176,8 @@ fn list_rings(shared: SharedFolder) {
 // Each ring is locked and saved by itself, so residents can act in between. Its line is written at
 // once, since the sweep may not get to finish.
 fn sweep(shared: SharedFolder) {
+  claim before store.save_changes(_, was, now) { is_harmless_sweep(was, now, shared.today) }
+
   records = store.snapshot(shared)
   rings = group.rings_among(records)
   warn_of_disagreements(records, rings)

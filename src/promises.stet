@@ -64,6 +64,37 @@ pub spec fn whole_ring_moves(was: [Resident], now: [Resident]) -> Bool {
   }
 }
 
+// An offer's last day never changes, and nobody moves after it.
+pub spec fn respects_last_days(was: [Resident], now: [Resident], today: Date) -> Bool {
+  now.size == was.size and every i, before in was {
+    (if before.ring.size > 0 and now[i].ring.size > 0 and before.last_day is not none {
+      now[i].last_day == before.last_day
+    }) and (if has_expired(before, today) { now[i].space == before.space })
+  }
+}
+
+// A resident is only paused for a ring that expired without their confirmation, and then joins
+// none.
+pub spec fn pauses_fairly(was: [Resident], now: [Resident], today: Date) -> Bool {
+  now.size == was.size and every i, before in was {
+    (if now[i].missed_day is not none and now[i].missed_day != before.missed_day {
+      has_expired(before, today) and not before.has_confirmed
+    }) and (if before.missed_day is not none and before.ring.is_empty() { now[i].ring.is_empty() })
+  }
+}
+
+// Nobody moves or loses a wish, and each ring that hasn't expired stays, with its confirmations.
+pub spec fn is_harmless_sweep(was: [Resident], now: [Resident], today: Date) -> Bool {
+  nobody_moves(was, now) and every i, before in was {
+    now[i].wishes == before.wishes
+      and (if before.ring.size > 0 and not has_expired(before, today) {
+        now[i].ring == before.ring
+          and now[i].offer_id == before.offer_id
+          and now[i].has_confirmed == before.has_confirmed
+      })
+  }
+}
+
 // The leaver has no wishes, everyone who named the same offer is free, and nothing else changes.
 pub spec fn ends_only_own_offer(was: [Resident], now: [Resident], leaver: Resident) -> Bool {
   now.size == was.size and every i, before in was {

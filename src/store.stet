@@ -6,7 +6,10 @@ import ./folder { Complex, Entry, LockedFolder, SharedFolder }
 import ./group { Action, Group }
 import ./journal
 import ./locks
-import ./promises { ends_only_own_offer, have_own_spaces, is_fair, is_whole_change }
+import ./promises {
+  ends_only_own_offer, have_own_spaces, has_expired, is_fair, is_harmless_sweep, is_whole_change,
+  pauses_fairly, respects_last_days,
+}
 import ./resident { Name, Resident }
 import ./search { Pool }
 
@@ -167,6 +170,7 @@ fn try_offer(shared: SharedFolder, ring: [Name]) -> Bool {
     are_current(was) and any Group.offer(offered, _) returned true { offered.members == saved }
   }
 
+  claim before save_changes(_, was, saved) { is_harmless_sweep(was, saved, shared.today) }
   claim if succeeds {
     after Group.offer(_, _) returned true { result and save_changes returned _ }
   }
@@ -186,13 +190,25 @@ fn try_offer(shared: SharedFolder, ring: [Name]) -> Bool {
 pub fn sweep_ring(shared: SharedFolder, units: [Name]) -> List<Resident>? {
   claim if succeeds { locks.are_all_released() }
 
+  // What's saved is what the sweep made, and a ring is only said to have expired once that's saved.
+  claim before save_changes(_, was, saved) {
+    is_harmless_sweep(was, saved, shared.today)
+      and any Group.sweep(swept, _) returned _ { swept.members == saved }
+  }
+
+  claim if succeeds and result is some(freed) {
+    any save_changes(_, was, saved) returned _ {
+      saved == freed and every member in was { has_expired(member, shared.today) }
+    }
+  }
+
   locked = journal.lock_settled(shared, units)
   was = locked.read_records(units)
   var now = try Group.of(was)  // It may have ended, and some of them joined another ring.
-  has_expired = now.expired_after(shared.today) is not none
+  ends = now.expired_after(shared.today) is not none
   now.sweep(shared.today)
   save_changes(locked, was, now.members)
-  if has_expired { now.members } else { none }
+  if ends { now.members } else { none }
 }
 
 // These records were read under the locks that are still held, and no change has been saved since.
@@ -213,6 +229,8 @@ pub spec fn has_checked_everyone() -> Bool {
 fn save_changes(locked: LockedFolder, was: [Resident], now: [Resident]) {
   proved require locked.holds_all(was)
   proved require is_fair(was, now) and group.are_different(now)
+  proved require respects_last_days(was, now, locked.today())
+  proved require pauses_fairly(was, now, locked.today())
 
   // The whole change goes in one entry, which has nothing else.
   claim before journal.commit(_, entry) { is_whole_change(entry.records, was, now) }
