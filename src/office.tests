@@ -382,6 +382,7 @@ test "a sweep that loses a member to a withdrawal goes on to the next ring" with
 
     // If the ring of two was offered first, then the withdrawal called it off.
     expect is_in_ring("104") != swept.stdout.contains("Offered: 104 105,")
+    expect is_in_ring("104") == swept.stdout.contains("Offered: 104 105 106,")
     expect is_in_ring("104") == is_in_ring("106")
   })
 }
