@@ -36,6 +36,7 @@ None.
 - A sweep ends each expired ring, and pauses the members who hadn't confirmed. If restored records
   show that all had, it prints `Paused: nobody.` Then, in the roster's order, it offers each free
   resident who isn't paused the ring that their search would find.
+- Someone who is freed while a sweep is making its offers may be left for the next sweep.
 - Only a resident's own `search` or accepted `post` ends their pause. It outlasts a withdrawal of all
   their wishes, though they then see `No wishes.` A search that damage stops leaves them paused.
 - A ring from before offers had last days doesn't expire until a sweep has given it one, seven days

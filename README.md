@@ -21,20 +21,20 @@ swapring lot post 101동202호 B2-07
 swapring lot post 102동303호 B1-01
 ```
 
-The third post closes a ring:
+The third post closes a ring, and its members have seven more days to agree:
 
 ```text
 Posted.
 102동303호 has space B2-07.
 Wishes: B1-01
-In a ring of 3:
+In a ring of 3, until 2027-01-15:
   102동303호: B2-07 -> B1-01, waiting
   101동101호: B1-01 -> B1-02, waiting
   101동202호: B1-02 -> B2-07, waiting
 To agree: confirm 102동303호 B1-01
 ```
 
-Each member confirms, at any terminal and any time. The last confirmation moves all three.
+Each member confirms, at any terminal, by the end of that day. The last confirmation moves all three.
 
 ```sh
 swapring lot confirm 102동303호 B1-01
@@ -42,6 +42,17 @@ swapring lot confirm 101동101호 B1-02
 swapring lot confirm 101동202호 B2-07
 swapring lot list
 ```
+
+After its last day, a ring can't be confirmed. The office runs `swapring lot rings` to see whom to
+remind, and `swapring lot sweep` each morning:
+
+```text
+Expired: 102 101. Paused: 102.
+Offered: 101 103, until 2027-01-23.
+Swept: 1 expired, 1 offered.
+```
+
+Those who hadn't confirmed are paused: they're offered no ring until they post or search.
 
 ## Commands
 
@@ -55,18 +66,29 @@ swapring lot list
 | `need UNIT yes`, `need UNIT no` | Says whether the resident needs an accessible space |
 | `show UNIT` | Prints the resident's space, wishes and ring |
 | `list` | Prints who has which space, in the roster's format. Warns on standard error of each unit whose ring's records disagree |
+| `rings` | Prints each ring's members as CSV, with their moves, who has confirmed and the last day. Leaves out a ring that disagrees, and warns as `list` does |
+| `sweep` | Ends each expired ring, gives a last day to each that an older version made, and then searches for everyone who is free and isn't paused. Leaves out and warns as `rings` does |
+
+Every command takes `--today YYYY-MM-DD`, in the years 2000 to 2999. It defaults to the date in Korea
+when the command starts. **Each command trusts its own date.** A terminal whose date is behind can
+complete a ring that has expired but hasn't been swept, and a sweep whose date is ahead ends rings
+and pauses their members early. So keep the terminals' clocks right.
 
 | Exit code | Meaning |
 |-|-|
 | 0 | Done, and on the disk |
 | 1 | Refused, as when a withdrawal comes after the last confirmation |
-| 2 | The command line or the roster is wrong |
+| 2 | The command line, the date or the roster is wrong |
 | 3 | The folder couldn't be read or written. A change happened whole or not at all, and `show` says which |
 | 4 | Another terminal held the records for all of `--wait`, which is 10s by default. Try again |
-| 101, 141 | The answer couldn't be printed, though a change may have been made. `list` gives 3 for that |
+| 101, 141 | The answer couldn't be printed, though a change may have been made. `list`, `rings` and `sweep` give 3 for that |
 
 Once `post` has printed `Posted.`, the wishes are saved, even if its search then fails. The first post
 after a move tells of it just before that, as in `Moved from A to B: the ring is complete.`
+
+Residents, or another sweep, can act during a sweep. If it's killed or stops, each ring has changed
+whole or not at all, and another sweep does the rest. A ring's line is printed just after its change
+is saved, so a kill or a failing disk can lose that one line.
 
 ## Sharing the folder
 
@@ -74,12 +96,14 @@ Everyone who can write to the folder is trusted. If the terminals use different 
 in one group, make the folder inside a setgid folder of that group, and run every command with
 `umask 007`. It has only been tested on a local disk. A network disk has to honor `fcntl` locks,
 rename atomically, and show each terminal the others' changes at once. Update all the terminals
-together, since a version from before offers had ids drops the id from each record that it writes.
+together, since the previous version takes a record with a last day or a pause for damage.
 
 Each resident has a record of their own. A command locks just the records that it needs, in the
 roster's order (src/locks.stet), and writes them through a journal (src/journal.stet). If a terminal
 dies halfway, the next command that needs one of those records finishes the change. With 15,000
-units, a search, a list or a confirmation takes about 0.1 s, since each reads every record.
+units, a search, a list or a confirmation takes about 0.1 s, since each reads every record. If 3,000
+of them have 20 wishes each, a sweep that offers 1,500 rings takes about 4 s. Each ring is synced by
+itself, so a slow disk takes longer.
 
 Back up and restore the folder whole, while no command is running: replacing the file `locks` lets
 two commands hold one record. If one record is restored alone, it may hold a space that someone else
@@ -102,18 +126,23 @@ Proved, for every change that's worked out from the records that a command has r
 - Each keeps their own space or gets one that they wished for.
 - A post that isn't refused adds all of its wishes, and nothing else adds any. A withdrawal that
   isn't refused removes those that it names. Every other wish stays until its owner moves.
-- Residents that the search proposes are offered their ring exactly if they're all free and would
-  each take the next one's space.
+- Residents that the search proposes are offered their ring exactly if they're all free, none is
+  paused, and each would take the next one's space. Its last day is seven days from the command's date.
 - Either nobody moves, or every member of one ring moves to the space that it offered them. That
-  happens exactly when the last member confirms, and nobody counts as having confirmed unless they
-  did so in that offer. Those who move all have the same offer's id in their records.
-- A ring and its confirmations stay until it completes, or a member withdraws the offered space or
-  reports a need that rules it out. Then it ends for all of its members.
+  happens exactly when the last member confirms in time, and nobody counts as having confirmed unless
+  they did so in that offer. Those who move all have the same offer's id in their records.
+- A ring and its confirmations stay until it completes, a sweep finds it expired, or a member
+  withdraws the offered space or reports a need that rules it out. Then it ends for all of its members.
+- Once a ring has a last day, that never changes, and no command with a later date moves its members.
+- A sweep moves nobody, changes no wish, and keeps each ring that hasn't expired, with its
+  confirmations. Sweeping an expired ring frees all of its members, and pauses just those who hadn't
+  confirmed. Sweeping one with no last day gives it one, seven days on, and changes nothing else.
+- Nobody else is paused. A paused resident joins no ring, and only their own post or search ends that.
 - Nobody who needs an accessible space, and has one, is left without one. Only a `need` command
   for their unit changes that need.
 - Given units and spaces that exist, just these are refused: a post or a withdrawal of one's own
   space, a post that would lose a needed accessible space, a withdrawal between a move and the next
-  post, and a confirmation of a space that's neither offered nor just moved to.
+  post, and a confirmation of a space that's neither just moved to nor offered by an unexpired ring.
 
 Proved, for a withdrawal from a ring whose records disagree:
 - It moves nobody. Of the members' records that it reads, it frees just those that name the same
@@ -147,17 +176,23 @@ Only tested:
   unless `list` stops too. Random histories restore single records.
 - That `list` warns of just the units whose rings disagree, and of none during races or after kills.
 - That the search finds the shortest ring, against a search of every ring.
-- That no command takes much longer than a list, even with wishes for every space.
-- Reading the command line and printing the answers. Random histories of commands are compared with
-  a plain model.
+- That a sweep stops at damage before any change, reaches every ring that's due, and offers what
+  each search would, in the roster's order. That `rings` shows just the rings that agree.
+- That no resident's command takes much longer than a list, even with wishes for every space, and
+  that a sweep of 15,000 units takes seconds.
+- Reading the command line and the clock, and printing the answers. Random histories of commands are
+  compared with a plain model.
 
 Checked at run time:
 - That each file can be read as what it should be, and that the records of a ring agree whenever a
-  member acts or looks, and on every list.
-- On every list, search, confirmation and withdrawal from a ring that disagrees, that each record has
-  a different one of the roster's spaces. That check is proved to refuse just the records that don't.
+  member acts or looks, and on every `list`, `rings` and `sweep`.
+- On those three, and on every search, confirmation and withdrawal from a ring that disagrees, that
+  each record has a different one of the roster's spaces. That check is proved to refuse just the
+  records that don't.
 
 An edit or a restored file that passes those checks isn't noticed. So a restored record can bring
 back a wish that was withdrawn. A ring that was called off comes back, with its confirmations, if
 all of its members' records are restored from that offer. Offers that an older version made have no
-ids, so two of those with the same members aren't told apart.
+ids, so two of those with the same members aren't told apart. A restored record can also bring back
+a pause, or undo one. If all of an older ring's records are restored from before it had a last day,
+it has none until the next sweep gives it a new one.
