@@ -167,12 +167,15 @@ fn try_offer(shared: SharedFolder, ring: [Name]) -> Bool {
   claim if succeeds { locks.are_all_released() }
 
   claim before save_changes(_, was, saved) {
-    are_current(was) and any Group.offer(offered, _) returned true { offered.members == saved }
+    are_current(was)
+      and any Group.offer(offered, _, today) returned true {
+        offered.members == saved and today == shared.today
+      }
   }
 
   claim before save_changes(_, was, saved) { is_harmless_sweep(was, saved, shared.today) }
   claim if succeeds {
-    after Group.offer(_, _) returned true { result and save_changes returned _ }
+    after Group.offer(_, _, _) returned true { result and save_changes returned _ }
   }
 
   locked = journal.lock_settled(shared, ring)
@@ -193,7 +196,9 @@ pub fn sweep_ring(shared: SharedFolder, units: [Name]) -> List<Resident>? {
   // What's saved is what the sweep made, and a ring is only said to have expired once that's saved.
   claim before save_changes(_, was, saved) {
     is_harmless_sweep(was, saved, shared.today)
-      and any Group.sweep(swept, _) returned _ { swept.members == saved }
+      and any Group.sweep(swept, today) returned _ {
+        swept.members == saved and today == shared.today
+      }
   }
 
   claim if succeeds and result is some(freed) {
