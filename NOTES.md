@@ -1,7 +1,15 @@
 # Notes
 
 ## Open questions
-None.
+The ticket for `mark` clashes with rule 6 in two cases, and rule 6 is kept in both. Is that what the
+owner wants?
+- **`mark SPACE no` is refused, with exit 1, if the space is accessible and its holder needs that.**
+  The ticket has no such refusal, but the mark would leave them without one. The office can mark it
+  once they've moved. If it has to be recorded sooner, `need UNIT no`, the mark and `need UNIT yes`
+  do that.
+- **A mark calls off a ring that would now take a member from an accessible space that they need to
+  an ordinary one.** The ticket says that a ring goes on. The mark is made, and warns on standard
+  error. Every other ring does go on.
 
 ## Rules that must always hold
 1. I always have exactly one space, and nobody else has it too.
@@ -20,11 +28,18 @@ None.
     confirmation.
 12. I'm paused only if my ring expired without my confirmation, and I'm then offered no ring until I
     post or search.
+13. A mark moves nobody, and changes nobody's wishes or need.
+14. A mark is made whole or not at all, even if it's killed or races with another command, and it
+    never makes a sound folder look damaged.
 
 ## Other rules
 - The terminal is trusted to name the resident who is using it.
 - A resident is a unit (a flat). The units and spaces are fixed when the folder is made, and no space
-  is vacant.
+  is vacant. Only a mark changes whether a space is accessible, and the terminal is trusted to know
+  that it's the office who asks.
+- After a mark, every command treats the space as if the roster had said so, whoever has it by then.
+  Wishes that the mark rules out stay listed, and count again if it's undone. A mark starts no search
+  and ends no pause. Marking a space as what it already is changes nothing.
 - Someone who needs an accessible space may move to another. Anyone may take one whose holder doesn't
   need it.
 - A ring has two to five members.
@@ -32,7 +47,7 @@ None.
   that's in the years 2000 to 2999, even if the date came from the clock.
 - An offer's last day is seven days after it's made. After that day the ring has expired, and each
   member's confirmation is refused as expired, whichever space it names. It holds its members until a
-  sweep ends it, or a withdrawal or a need calls it off, which pauses nobody.
+  sweep ends it, or a withdrawal, a need or a mark calls it off, which pauses nobody.
 - A sweep ends each expired ring, and pauses the members who hadn't confirmed. If restored records
   show that all had, it prints `Paused: nobody.` Then, in the roster's order, it offers each free
   resident who isn't paused the ring that their search would find.
@@ -77,11 +92,13 @@ None.
 - `list` warns on standard error, in one line for each unit whose record names a ring that disagrees.
   It still prints the list, and exits with 0. A sound folder never gets a warning. `rings` and `sweep`
   warn in the same way, and leave that ring out.
+- A mark exits with 3 if `list` would warn of the space's holder, even if it would change nothing. A
+  holder whose own record names no ring isn't in one, whatever other records say.
 - A ring also disagrees if a member is paused or wouldn't take the space that it offers, or if a
   record's list of members leaves out its own unit, repeats one or has an unknown one.
 - A damaged record stops the commands that read it, which include every search, list,
-  confirmation, `rings` and `sweep`. A damaged journal entry stops them all.
-- If two records hold one space, or a record's space isn't as the roster had it, every search, list,
-  confirmation, `rings` and `sweep` stops with exit code 3 and names the units, until the files are
-  mended by hand. So no ring is offered, completed or swept. The other commands read only their own
-  ring's records, and go on working if those agree.
+  confirmation, mark, `rings` and `sweep`. A damaged journal entry stops them all.
+- If two records hold one space, or a record's space isn't as the roster or its latest mark had it,
+  every search, list, confirmation, mark, `rings` and `sweep` stops with exit code 3 and names the
+  units, until the files are mended by hand. So no ring is offered, completed or swept. The other
+  commands read only their own ring's records, and go on working if those agree.
