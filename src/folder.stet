@@ -1,6 +1,6 @@
 // The files in the shared folder:
 //
-//     complex.json          the units and spaces, which never change
+//     complex.json          the units and spaces, which only a mark changes
 //     residents/UNIT.json   one resident's record
 //     journal/UNIT.json     a change that's being written, named after its first record
 //     locks                 an empty file, with a byte to lock for each unit in complex.json
@@ -16,8 +16,10 @@ import ./resident { Name, Resident, Space }
 pub data Complex { units: List<Name>, spaces: List<Space> }
 Complex is Json { is_saved = true }
 
-// The new records of one change.
-pub data Entry { records: List<Resident> } where records.size > 0
+// The new records of one change. A mark's also has the space as complex.json is to have it.
+pub data Entry { records: List<Resident>, marked: Space? = none }
+  where records.size > 0 and (marked is none or records.any(record => record.space == marked))
+
 Entry is Json { is_saved = true }
 
 // A file doesn't hold what this program would have written there.
@@ -25,6 +27,15 @@ pub data Damaged { reason: Text }
 
 // The complex has no unit or space of this name.
 pub type Unknown = unit(Name) | space(Name)
+
+fn Complex.mark(edit self, marked: Space) {
+  @spaces = @spaces.map(space => if space.name == marked.name { marked } else { space })
+}
+
+pub fn Complex.spaces_named(self, names: [Name]) -> List<Space> {
+  by_name = Map.of(@spaces, space => (space.name, space))
+  names.map(name => by_name.get(name) else fail Unknown.space(name))
+}
 
 // Records can each be valid and still not fit together, as when one is restored from a backup.
 pub fn Complex.find_damage(self, records: [Resident]) -> Damaged? {
@@ -54,7 +65,7 @@ pub fn Complex.find_damage(self, records: [Resident]) -> Damaged? {
 // an io.Folder, which follows no link.
 pub type SharedFolder {
   files: io.Folder,
-  pub readonly complex: Complex,
+  pub readonly complex: Complex,  // As it was then. A space may have been marked since.
   lock_wait: Duration,
   pub readonly today: Today,
 }
@@ -104,11 +115,6 @@ pub fn open(path: Path, lock_wait: Duration, today: Today) -> SharedFolder {
   io.sync_parent(path)  // `create` may have been killed just before it made the name durable.
   complex = read_json<Complex>(files, "complex.json")
   SharedFolder { files, complex, lock_wait, today }
-}
-
-pub fn SharedFolder.spaces(self, names: [Name]) -> List<Space> {
-  by_name = Map.of(@complex.spaces, space => (space.name, space))
-  names.map(name => by_name.get(name) else fail Unknown.space(name))
 }
 
 // Locks these units' records, in the roster's order.
@@ -189,6 +195,17 @@ pub fn SharedFolder.read_entries(self) -> List<Entry> {
   entries
 }
 
+// Returns the complex with every mark that has been made. A mark locks every record, so no other
+// can be made while any lock is held.
+pub fn LockedFolder.read_complex(self) -> Complex {
+  // The journal is read first, since another command may be finishing a mark that it has.
+  unwritten = @shared.read_entries().filter_map(entry => entry.marked)
+  spaces = read_json<Complex>(@shared.files, "complex.json").spaces
+  var complex = Complex { units: @shared.complex.units, spaces }
+  for marked in unwritten { complex.mark(marked) }
+  complex
+}
+
 pub fn LockedFolder.read_record(self, unit: Name) -> Resident {
   proved require @holds(unit)
   claim if succeeds { result.unit == unit }
@@ -212,6 +229,14 @@ pub fn LockedFolder.save_record(self, record: Resident) {
   }
 
   @shared.files.save(record_file(record.unit), json.encode(record))
+}
+
+// Only one command at a time gets here. It holds the lock of the space's holder, and a new mark
+// finishes every earlier one first.
+pub fn LockedFolder.save_mark(self, marked: Space) {
+  var complex = read_json<Complex>(@shared.files, "complex.json")
+  complex.mark(marked)
+  @shared.files.save("complex.json", json.encode(complex))
 }
 
 pub fn LockedFolder.save_entry(self, entry: Entry) {

@@ -1,9 +1,10 @@
 // Changes several records as one, even if the process is killed or the power fails.
 //
 // The new records are first saved together as one journal entry, and that's the moment at which the
-// change happens. Then each record's own file is replaced, and the entry is removed. The writer
-// holds the records' locks throughout. So if you hold a record's lock and find it in an entry, the
-// writer has stopped, and you have to finish its change before you read that record.
+// change happens. Then each record's own file is replaced, as is complex.json for a mark, and the
+// entry is removed. The writer holds the records' locks throughout. So if you hold a record's lock
+// and find it in an entry, the writer has stopped, and you have to finish its change before you
+// read that record.
 import io
 import ./folder { Entry, LockedFolder, SharedFolder }
 import ./resident { Name }
@@ -18,6 +19,7 @@ pub fn commit(locked: LockedFolder, entry: Entry) {
     LockedFolder.sync_journal,
     LockedFolder.save_entry,
     LockedFolder.save_record,
+    LockedFolder.save_mark,
     LockedFolder.remove_entry,
   ]
 
@@ -45,8 +47,9 @@ pub fn commit(locked: LockedFolder, entry: Entry) {
     locked.sync_journal()
     locked.save_entry(entry)
     for record in entry.records { locked.save_record(record) }
+    if entry.marked is some(space) { locked.save_mark(space) }
     locked.remove_entry(entry)
-  } catch cause {
+  } catch io.Error(cause) {
     fail InDoubt { cause }
   }
 }

@@ -136,7 +136,7 @@ fn post(shared: SharedFolder, unit: Name, spaces: [Name]) {
     }
   }
 
-  posted = store.act(shared, unit, :post(shared.spaces(spaces)))
+  posted = store.act(shared, unit, :post(shared.complex.spaces_named(spaces)))
   Console.print(report.posted(posted.was))
   search(shared, unit)
 }
@@ -152,7 +152,7 @@ fn withdraw(shared: SharedFolder, unit: Name, spaces: [Name]) {
   }
 
   // A mistyped name is refused, or it would look like a withdrawal that had worked.
-  _ = shared.spaces(spaces)
+  _ = shared.complex.spaces_named(spaces)
   act(shared, unit, :withdraw(spaces))
 }
 

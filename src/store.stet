@@ -64,10 +64,16 @@ pub fn act(shared: SharedFolder, unit: Name, action: Action) -> Outcome {
     was = locked.read_records(units)
     var now = Group.of(was) else fail Disagreement { record }
     actor = units.find(unit) else panic("a unit is in its own group")
-    now.apply(actor, action, shared.today)
+    now.apply(actor, with_current_spaces(locked, action), shared.today)
     save_changes(locked, was, now.members)
     return Outcome { was: was[actor], group: now }
   }
+}
+
+// A post's spaces may have been marked since they were looked up.
+fn with_current_spaces(locked: LockedFolder, action: Action) -> Action {
+  :post(spaces) = action else return action
+  :post(locked.read_complex().spaces_named(spaces.map(space => space.name)))
 }
 
 // The units whose records have to agree with this one. They're its ring's, unless it has none or
@@ -159,7 +165,8 @@ fn checked_records(shared: SharedFolder) -> List<Resident> {
 
   records = shared.peek_records()
 
-  // A ring that completes during the reading looks like damage, and only locks can tell them apart.
+  // A mark, or a ring that completes during the reading, looks like damage. Only locks can tell
+  // them apart.
   if shared.complex.find_damage(records) is none { records } else { snapshot(shared) }
 }
 
@@ -249,10 +256,12 @@ fn save_changes(locked: LockedFolder, was: [Resident], now: [Resident]) {
 pub fn snapshot(shared: SharedFolder) -> List<Resident> {
   claim if succeeds { locks.are_all_released() }
   claim if succeeds { result.map(record => record.unit) == shared.complex.units }
-  claim if succeeds { have_own_spaces(result, shared.complex.spaces) }
+  claim if succeeds {
+    last LockedFolder.read_complex returned complex and have_own_spaces(result, complex.spaces)
+  }
 
   locked = journal.lock_all_settled(shared)
   records = locked.read_records(shared.complex.units)
-  if shared.complex.find_damage(records) is some(damage) { fail damage }
+  if locked.read_complex().find_damage(records) is some(damage) { fail damage }
   records
 }
