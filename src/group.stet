@@ -25,6 +25,7 @@ pub type Refusal =
   | not_offered(Name)
   | expired(last_day: Date)
   | too_late(new_space: Name)
+  | needed(space: Name, holder: Name)
 
 // Either residents who are in no ring, or all the members of one, in its order. In a ring, each
 // member is to get the next one's space, and the last is to get the first's.
@@ -368,6 +369,19 @@ fn Group.set_need(edit self, actor: Size, needs_accessible: Bool) {
   require actor < @members.size
 
   @members[actor].needs_accessible = needs_accessible
+  call_off_if_broken(edit @members)
+}
+
+// Marks the member's space as accessible or not. Their ring goes on, unless it would now leave
+// someone without the accessible space that they need and have.
+pub fn Group.mark(edit self, holder: Size, is_accessible: Bool) {
+  require holder < @members.size
+
+  edit member = @members[holder]
+  marked = Space { name: member.space.name, is_accessible }
+  if marked == member.space { return }
+  if not member.can_use(marked) { fail Refusal.needed(marked.name, member.unit) }
+  member.space = marked
   call_off_if_broken(edit @members)
 }
 

@@ -12,7 +12,7 @@ import ./journal
 import ./locks
 import ./promises { is_harmless_sweep, nobody_moves }
 import ./report
-import ./resident { Name, Resident }
+import ./resident { Name, Resident, Space }
 import ./roster
 import ./store
 
@@ -76,6 +76,7 @@ type Command =
   | withdraw(unit: Name, spaces: List<Name>)  // take back these wishes, or all of them
   | need(unit: Name, answer: roster.Answer)   // say if you need an accessible space: yes or no
   | show(unit: Name)                          // print a resident's space, wishes and ring
+  | mark(space: Name, answer: roster.Answer)  // say if a space is accessible: yes or no
   | list                                      // print who has which space, as CSV
   | rings                                     // print the members of each ring, as CSV
   | sweep                                     // end expired rings, and offer new ones
@@ -109,6 +110,7 @@ fn run(options: Options, today: Today) {
     :withdraw(unit, spaces) => withdraw(open(options, today), unit, spaces)
     :need(unit, answer) => act(open(options, today), unit, :set_need(answer is :yes))
     :show(unit) => act(open(options, today), unit, :look)
+    :mark(name, answer) => mark(open(options, today), Space { name, is_accessible: answer is :yes })
     :list => list(open(options, today))
     :rings => list_rings(open(options, today))
     :sweep => sweep(open(options, today))
@@ -158,6 +160,14 @@ fn withdraw(shared: SharedFolder, unit: Name, spaces: [Name]) {
 
 fn act(shared: SharedFolder, unit: Name, action: Action) {
   Console.print(report.status(store.act(shared, unit, action).group, unit, shared.today))
+}
+
+fn mark(shared: SharedFolder, space: Space) {
+  outcome = store.mark(shared, space)
+  Console.print(report.marked(space, outcome.was.unit))
+  if not outcome.was.ring.is_empty() and not outcome.group.is_ring() {
+    io.print_error("swapring: warning: {report.called_off(outcome.group.members)}")
+  }
 }
 
 fn list(shared: SharedFolder) {

@@ -52,6 +52,7 @@ test "every command names a folder that it can't use" with scenarios {
       "withdraw 101",
       "need 101 yes",
       "show 101",
+      "mark A yes",
       "list",
       "rings",
       "sweep",
@@ -580,6 +581,8 @@ test "other commands stop at a ring that disagrees, and say how to leave it" wit
       "confirm 102 C",
       "withdraw 102 C",
       "need 102 yes",
+      "mark B yes",
+      "mark B no",
     )
     expect swapring(command) == disagreeing("102")
     expect back_up("102") == record

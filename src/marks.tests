@@ -1,7 +1,165 @@
 // Marking a space as accessible or not, through the real main.
 import server/scenarios { CommandResult, check_concurrent, power_loss, read_file, write_file }
 import ./helpers {
-  back_up, first_roster, printed, restore, run_all, stopped, swapring, with_complex,
+  back_up, damaged, first_roster, is_in_ring, old_101, old_102, printed, restore, run_all, spaces,
+  stopped, swapring, with_complex, with_disagreeing_ring, with_last_to_confirm, with_roster,
+}
+
+fn all_files() -> List<Text?> {
+  records = ["101", "102", "103", "104", "105"].map(unit => "residents/{unit}")
+  (records + ["complex"]).map(name => read_file("lot/{name}.json"))
+}
+
+// The ticket's folder, as the previous version wrote it. 101 has confirmed a swap with 102.
+fn with_tickets_folder(scene: fn()) {
+  with_roster(() => {
+    rows = "101,A,no,no\n102,B,no,no\n103,C,yes,yes\n104,D,no,no\n105,E,yes,no\n"
+    write_file("roster.csv", "unit,space,accessible,needs_accessible\n{rows}")
+    run_all(["init roster.csv"])
+    offer = `,"offer_id":"861a5d5e-236e-40d4-9b48-2c6b6541c43a","last_day":"2027-01-15"}`
+    restore("101", old_101.trim_suffix("}") + offer)
+    restore("102", old_102.trim_suffix("}") + offer)
+    restore("104", back_up("104").replace(`"wishes":[]`, `"wishes":["C"]`))
+    scene()
+  })
+}
+
+fn on_the_10th(command: Str) -> CommandResult { swapring("{command} --today 2027-01-10") }
+
+test "marks change what's posted, shown and listed, as in the ticket" with scenarios {
+  with_tickets_folder(() => {
+    expect on_the_10th("mark D yes") == printed("D is accessible. 104 has it.")
+    expect on_the_10th("post 103 D") == printed("""
+      Posted.
+      103 has space C (accessible).
+      Needs an accessible space.
+      Wishes: D
+      In a ring of 2, until 2027-01-17:
+        103: C -> D (accessible), waiting
+        104: D -> C (accessible), waiting
+      To agree: confirm 103 D
+      """)
+    expect on_the_10th("mark B yes") == printed("B is accessible. 102 has it.")
+    expect on_the_10th("show 102") == printed("""
+      102 has space B (accessible).
+      Wishes: A
+      In a ring of 2, until 2027-01-15:
+        102: B -> A, waiting
+        101: A -> B (accessible), confirmed
+      To agree: confirm 102 A
+      """)
+    expect on_the_10th("confirm 102 A")
+      == printed("102 has space A.\nMoved from B: the ring is complete.")
+    expect on_the_10th("mark E no") == printed("E isn't accessible. 105 has it.")
+    expect on_the_10th("mark Z9 yes") == stopped(1, "there's no space Z9")
+    expect on_the_10th("list") == printed("""
+      unit,space,accessible,needs_accessible
+      101,B,yes,no
+      102,A,no,no
+      103,C,yes,yes
+      104,D,yes,no
+      105,E,no,no
+      """)
+    expect on_the_10th("mark B no") == printed("B isn't accessible. 101 has it.")
+  })
+}
+
+test "a mark that's already so, or is mistyped, changes nothing" with scenarios {
+  with_last_to_confirm(() => {
+    files = all_files()
+    expect swapring("mark A no") == printed("A isn't accessible. 101 has it.")
+    expect swapring("mark D yes") == printed("D is accessible. 104 has it.")
+    expect swapring("mark a yes") == stopped(1, "there's no space a")
+    for command in ["mark A maybe", "mark A", "mark A yes B"] {
+      expect swapring(command).exit_code == 2
+    }
+
+    expect all_files() == files
+  })
+}
+
+test "a mark starts no search, and the next one finds the ring that it allows" with scenarios {
+  with_complex(() => {
+    run_all(["post 104 E", "mark E no", "post 105 D"])
+    expect swapring("post 104 E") == stopped(1, "you need an accessible space, and E isn't one")
+    run_all(["mark E yes"])
+    expect not is_in_ring("104")
+    run_all([each("search 105", "sweep")])
+    expect is_in_ring("104")
+  })
+}
+
+test "a mark leaves an expired ring to the sweep, and ends no pause" with scenarios {
+  with_last_to_confirm(() => {
+    run_all(["mark C yes --today 2027-03-09"])
+    expect swapring("sweep --today 2027-03-09").stdout
+      .starts_with("Expired: 101 102 103. Paused: 103.\n")
+    run_all(["mark C no"])
+    expect swapring("show 103").stdout.contains("Paused")
+  })
+}
+
+test "a mark doesn't leave its holder without the accessible space that they need" with scenarios {
+  with_complex(() => {
+    files = all_files()
+    expect swapring("mark D no") == stopped(1, "104 needs an accessible space, and has D")
+    expect all_files() == files
+
+    run_all(["need 104 no", "mark D no", "need 104 yes", "mark D no"])
+    expect swapring("list").stdout.contains("104,D,no,yes\n")
+  })
+}
+
+fn called_off(line: Str, members: Str) -> CommandResult {
+  warning = "the ring of {members} is called off, or it would take a needed accessible space"
+  CommandResult { ..printed(line), stderr: "swapring: warning: {warning}\n" }
+}
+
+test "a ring is called off if the space that it offers no longer meets a need" with scenarios {
+  with_complex(() => {
+    run_all(["post 104 E", "post 105 D", "confirm 104 E"])
+    expect swapring("mark E no") == called_off("E isn't accessible. 105 has it.", "105 104")
+    expect swapring("confirm 105 D") == stopped(1, "no ring offers you D now")
+    expect swapring("search 104") == printed(
+      "104 has space D (accessible).\nNeeds an accessible space.\nWishes: E\nNo ring yet."
+    )
+  })
+}
+
+test "a ring is called off if the space that it takes now meets a need" with scenarios {
+  with_last_to_confirm(() => {
+    run_all(["need 101 yes"])
+    expect swapring("mark A yes") == called_off("A is accessible. 101 has it.", "101 102 103")
+    expect swapring("confirm 103 A") == stopped(1, "no ring offers you A now")
+    expect swapring("show 102") == printed("102 has space B.\nWishes: C\nNo ring yet.")
+  })
+}
+
+test "a ring goes on if its member with a need loses no accessible space" with scenarios {
+  with_last_to_confirm(() => {
+    run_all(["need 101 yes", "mark B yes", "mark B no", "mark B yes", "mark A yes"])
+    run_all(["confirm 103 A"])
+    expect spaces() == "BCADE"
+  })
+}
+
+test "a ring that disagrees doesn't stop the mark of someone else's space" with scenarios {
+  with_disagreeing_ring(() => {
+    warnings = swapring("list").stderr
+    expect swapring("mark E no") == printed("E isn't accessible. 105 has it.")
+    expect swapring("mark A yes") == printed("A is accessible. 101 has it.")
+    expect swapring("list").stderr == warnings
+  })
+}
+
+test "a record that's restored from before a mark is reported, and doesn't undo it" with scenarios {
+  with_last_to_confirm(() => {
+    backup = back_up("101")
+    run_all(["mark A yes"])
+    restore("101", backup)
+    expect swapring(each("list", "confirm 103 A", "mark A no"))
+      == damaged("101's space A doesn't match complex.json")
+  })
 }
 
 // Leaves the folder as a process would that died while it was marking A, which 101 has.

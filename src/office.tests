@@ -70,7 +70,7 @@ test "damage that stops list stops the office's commands, before any change" wit
     }
 
     records = all_records()
-    outcome = swapring(each("rings", "sweep --today 2027-03-09"))
+    outcome = swapring(each("rings", "sweep --today 2027-03-09", "mark A yes", "mark A no"))
     expect outcome.exit_code == 3 and outcome == swapring("list")
     expect all_records() == records
   })

@@ -61,6 +61,14 @@ pub fn posted(was: Resident) -> Text {
   "Moved from {old_space} to {was.space.name}: the ring is complete.\nPosted."
 }
 
+pub fn marked(space: Space, holder: Name) -> Text {
+  "{space.name} {if space.is_accessible { "is" } else { "isn't" }} accessible. {holder} has it."
+}
+
+pub fn called_off(ring: [Resident]) -> Text {
+  "the ring of {list_units(ring)} is called off, or it would take a needed accessible space"
+}
+
 pub fn refusal(reason: Refusal) -> Text {
   match reason {
     :own_space(space) => "{space} is your own space"
@@ -68,6 +76,7 @@ pub fn refusal(reason: Refusal) -> Text {
     :not_offered(space) => "no ring offers you {space} now"
     :expired(last_day) => "your ring expired after {last_day}"
     :too_late(space) => "too late: your ring is complete, and your space is now {space}"
+    :needed(space, holder) => "{holder} needs an accessible space, and has {space}"
   }
 }
 

@@ -2,7 +2,7 @@
 // needs, and has let go by the time that it returns.
 import io
 import uuid
-import ./folder { Complex, Entry, LockedFolder, SharedFolder }
+import ./folder { Complex, Entry, LockedFolder, SharedFolder, Unknown }
 import ./group { Action, Group }
 import ./journal
 import ./locks
@@ -10,13 +10,13 @@ import ./promises {
   ends_only_own_offer, have_own_spaces, has_expired, is_fair, is_harmless_sweep, is_whole_change,
   pauses_fairly, respects_last_days,
 }
-import ./resident { Name, Resident }
+import ./resident { Name, Resident, Space }
 import ./search { Pool }
 
 // This record names a ring whose members' records don't fit it.
 pub data Disagreement { record: Resident }
 
-// The resident's record as an action found it, and their group as it left it.
+// The resident's record as a command found it, and their group as it left it.
 pub data Outcome { was: Resident, group: Group }
 
 // Carries out one resident's action.
@@ -223,6 +223,23 @@ pub fn sweep_ring(shared: SharedFolder, units: [Name]) -> List<Resident>? {
   if ends { now.members } else { none }
 }
 
+// Marks a space as accessible or not. The outcome is its holder's.
+pub fn mark(shared: SharedFolder, space: Space) -> Outcome {
+  // Every record stays locked, so that no command goes on with the space as it was.
+  locked = journal.lock_all_settled(shared)
+  records = read_everyone(shared, locked)
+  record =
+    records.first_where(each => each.space.name == space.name) else fail Unknown.space(space.name)
+
+  units = group_units(shared.complex, record)
+  was = locked.read_records(units)
+  var now = Group.of(was) else fail Disagreement { record }
+  holder = units.find(record.unit) else panic("a unit is in its own group")
+  now.mark(holder, space.is_accessible)
+  save_changes(locked, was, now.members, marked: space)
+  Outcome { was: was[holder], group: now }
+}
+
 // These records were read under the locks that are still held, and no change has been saved since.
 pub spec fn are_current(records: [Resident]) -> Bool {
   (after SharedFolder.lock_file returned _ { LockedFolder.read_records returned _ })
@@ -238,7 +255,7 @@ pub spec fn has_checked_everyone() -> Bool {
   }
 }
 
-fn save_changes(locked: LockedFolder, was: [Resident], now: [Resident]) {
+fn save_changes(locked: LockedFolder, was: [Resident], now: [Resident], marked: Space? = none) {
   proved require locked.holds_all(was)
   proved require is_fair(was, now) and group.are_different(now)
   proved require respects_last_days(was, now, locked.today())
@@ -249,7 +266,7 @@ fn save_changes(locked: LockedFolder, was: [Resident], now: [Resident]) {
   claim if succeeds { now == was or journal.commit returned _ }
 
   records = now.filter(member => not was.has(member))
-  if not records.is_empty() { journal.commit(locked, Entry { records }) }
+  if not records.is_empty() { journal.commit(locked, Entry { records, marked }) }
 }
 
 // Returns every record, as they all were at one moment.
@@ -260,7 +277,13 @@ pub fn snapshot(shared: SharedFolder) -> List<Resident> {
     last LockedFolder.read_complex returned complex and have_own_spaces(result, complex.spaces)
   }
 
-  locked = journal.lock_all_settled(shared)
+  read_everyone(shared, journal.lock_all_settled(shared))
+}
+
+// Fails if the records don't fit together.
+fn read_everyone(shared: SharedFolder, locked: LockedFolder) -> List<Resident> {
+  proved require every unit in shared.complex.units { locked.holds(unit) }
+
   records = locked.read_records(shared.complex.units)
   if locked.read_complex().find_damage(records) is some(damage) { fail damage }
   records
