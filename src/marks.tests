@@ -1,5 +1,8 @@
 // Marking a space as accessible or not, through the real main.
-import server/scenarios { CommandResult, check_concurrent, power_loss, read_file, write_file }
+import tasks
+import server/scenarios {
+  CommandResult, check_all_or_nothing, check_concurrent, power_loss, read_file, write_file,
+}
 import ./helpers {
   back_up, damaged, first_roster, is_in_ring, old_101, old_102, printed, restore, run_all, spaces,
   stopped, swapring, with_complex, with_disagreeing_ring, with_last_to_confirm, with_roster,
@@ -115,9 +118,16 @@ fn called_off(line: Str, members: Str) -> CommandResult {
   CommandResult { ..printed(line), stderr: "swapring: warning: {warning}\n" }
 }
 
-test "a ring is called off if the space that it offers no longer meets a need" with scenarios {
+// 104, who needs an accessible space, has agreed to swap D for 105's E.
+fn with_needed_offer(scene: fn()) {
   with_complex(() => {
     run_all(["post 104 E", "post 105 D", "confirm 104 E"])
+    scene()
+  })
+}
+
+test "a ring is called off if the space that it offers no longer meets a need" with scenarios {
+  with_needed_offer(() => {
     expect swapring("mark E no") == called_off("E isn't accessible. 105 has it.", "105 104")
     expect swapring("confirm 105 D") == stopped(1, "no ring offers you D now")
     expect swapring("search 104") == printed(
@@ -159,6 +169,72 @@ test "a record that's restored from before a mark is reported, and doesn't undo 
     restore("101", backup)
     expect swapring(each("list", "confirm 103 A", "mark A no"))
       == damaged("101's space A doesn't match complex.json")
+  })
+}
+
+test "whatever fails, a mark is made whole, with any ring that it calls off" with scenarios {
+  with_needed_offer(() => {
+    mark = each("lot mark A yes", "lot mark E no")
+    check_all_or_nothing(mark, reads: ["lot show 104", "lot list"])
+  })
+}
+
+test "a mark and any other command take turns" with scenarios {
+  with_last_to_confirm(() => {
+    mark = "lot mark A yes"
+    other = each(
+      mark,
+      "lot mark A no",
+      "lot mark E no",
+      "lot confirm 103 A",
+      "lot need 101 yes",
+      "lot post 104 A",
+      "lot search 105",
+      "lot list",
+      "lot sweep --today 2027-03-09",
+    )
+    (first, second) = each((mark, other), (other, mark))
+    check_concurrent(first, second, reads: ["lot list", "lot rings"], busy: ["is busy"])
+  })
+}
+
+test "whatever fails as a mark races the last confirmation, the need is met" with scenarios {
+  with_needed_offer(() => {
+    (confirmed, marked) =
+      simulate(() => tasks.all(() => swapring("confirm 105 D"), () => swapring("mark E no")))
+    power_loss()
+
+    listed = swapring("list")
+    expect listed.stderr == "" and not (confirmed.stderr + marked.stderr).contains("damaged")
+    rows = listed.stdout.lines()[4..].join(" ")
+    (moved, kept) = ("104,E,yes,yes 105,D,yes,no", "104,D,yes,yes 105,E,no,no")
+    expect rows == moved or rows == kept or listed.stdout == first_roster
+    if confirmed.exit_code == 0 or marked.exit_code == 1 { expect rows == moved }
+    if marked.exit_code == 0 or confirmed.exit_code == 1 { expect rows == kept }
+  })
+}
+
+test "a ring that a mark rules out during a search isn't left on offer" with scenarios {
+  with_complex(() => {
+    run_all(["post 104 E"])
+    simulate(only: [], () => tasks.all(() => run_all(["post 105 D"]), () => run_all(["mark E no"])))
+    expect not is_in_ring("104") and not is_in_ring("105")
+  })
+}
+
+test "an interrupted mark never comes back to undo a later one" with scenarios {
+  with_complex(() => {
+    later = each("mark A no", "mark B yes")
+    (first, second) = simulate(() => (swapring("mark A yes"), swapring(later)))
+    power_loss()
+
+    listed = swapring("list")
+    expect listed.exit_code == 0
+    if second.exit_code == 0 {
+      expect listed.stdout.contains(if later == "mark A no" { "101,A,no" } else { "102,B,yes" })
+    }
+
+    if first.exit_code == 0 and later == "mark B yes" { expect listed.stdout.contains("101,A,yes") }
   })
 }
 

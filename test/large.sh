@@ -19,6 +19,9 @@ awk 'BEGIN {
 "$PROGRAM" lot post U9000 S1 --today 2027-01-08 | grep -x 'In a ring of 5, until 2027-01-15:'
 "$PROGRAM" lot need U20 yes
 "$PROGRAM" lot search U20
+"$PROGRAM" lot mark S15000 yes | grep -x 'S15000 is accessible. U15000 has it.'
+"$PROGRAM" lot show U1 | grep -x '  U1: S1 -> S15000 (accessible), waiting'
+"$PROGRAM" lot mark S15000 no
 for answer in 'U1 S15000' 'U15000 S7000' 'U7000 S20' 'U20 S9000' 'U9000 S1'; do
   "$PROGRAM" lot confirm $answer --today 2027-01-15
 done

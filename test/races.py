@@ -60,6 +60,7 @@ def a_held_record_stops_only_those_who_need_it():
         fcntl.lockf(locks, fcntl.LOCK_EX, 1, 3)
         assert finish(start("held", "--wait=50ms", "confirm", "U4", "S2")) == 4
         assert finish(start("held", "--wait=50ms", "list")) == 4
+        assert finish(start("held", "--wait=50ms", "mark", "S1", "no")) == 4
         assert "In a ring of 2" not in run("held", "post", "U0", "S1")
         assert "In a ring of 2" in run("held", "post", "U1", "S0")
         waiter = start("held", PATIENT, "confirm", "U4", "S2")
@@ -96,6 +97,31 @@ def a_sweep_or_the_last_confirmation_wins():
             (0, MOVED, False, "Swept: 0 expired, 0 offered.\n"),
             (1, UNMOVED, True, "Expired: U4 U2 U3. Paused: U4.\nSwept: 1 expired, 0 offered.\n"),
         ], outcome
+
+
+def marks_that_race_and_get_killed_leave_the_folder_sound():
+    make_ring_but_one("marks")
+
+    def office(n):
+        """Marks one space over and over, and checks that nobody else's mark undoes it."""
+        rng = random.Random(n)
+        for _ in range(40):
+            answer = rng.choice(["yes", "no"])
+            process = start("marks", PATIENT, "mark", f"S{n}", answer)
+            is_killed = rng.random() < 0.5
+            if is_killed:
+                time.sleep(rng.random() * 0.01)
+                process.kill()
+            code = finish(process)
+            assert code == 0 or (is_killed and code == -9), code
+            run("marks", "search", f"U{n}")
+            row = run("marks", "list").splitlines()[n + 1]
+            assert code != 0 or row == f"U{n},S{n},{answer},no", row
+
+    with ThreadPoolExecutor(4) as pool:
+        list(pool.map(office, range(1, 5)))
+    run("marks", "confirm", "U4", "S2")
+    assert spaces("marks") == MOVED
 
 
 def busy_terminals_that_get_killed_keep_the_rules():
@@ -150,4 +176,5 @@ def busy_terminals_that_get_killed_keep_the_rules():
 a_held_record_stops_only_those_who_need_it()
 a_withdrawal_or_the_last_confirmation_wins()
 a_sweep_or_the_last_confirmation_wins()
+marks_that_race_and_get_killed_leave_the_folder_sound()
 busy_terminals_that_get_killed_keep_the_rules()

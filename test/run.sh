@@ -35,6 +35,7 @@ unit,space,accessible,needs_accessible
 102동303호,B1-01,no,no
 102동404호,B1-09,yes,yes
 END
+"$PROGRAM" lot mark B1-01 yes | grep -x 'B1-01 is accessible. 102동303호 has it.'
 [ -z "$(ls -A lot/journal)" ]
 [ -z "$(find lot ! -perm -g+w)" ]
 

@@ -47,6 +47,7 @@ def no_command_is_slowed_by_the_most_wishes():
         ["post", f"U{len(SPACES) - 1}", SPACES[0]],
         ["show", "U0"],
         ["need", "U0", "yes"],
+        ["mark", SPACES[-1], "yes"],
         ["confirm", "U0", SPACES[-1]],
         ["withdraw", "U0", *SPACES[1:]],
     ]
