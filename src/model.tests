@@ -6,7 +6,6 @@ import server/scenarios { CommandResult, run_command }
 import ./main as swapring
 
 const unit_count = 6
-const accessible_count = 3  // The first spaces are the accessible ones.
 
 data Person {
   space: Int,
@@ -18,12 +17,17 @@ data Person {
   is_paused: Bool = false,
 }
 
-data Model { people: List<Person>, rings: List<List<Int>> = [], today: Int = 0 }
+data Model {
+  people: List<Person>,
+  is_accessible: List<Bool> = [true, true, true, false, false, false],  // For each space.
+  rings: List<List<Int>> = [],
+  today: Int = 0,
+}
 
 fn date(day: Int) -> time.Date { time.date(Moment.epoch() + 24h * (20_800 + day)) }
 
 fn Model.would_strand(self, who: Int, space: Int) -> Bool {
-  @people[who].needs_access and @people[who].space < accessible_count <= space
+  @people[who].needs_access and @is_accessible[@people[who].space] and not @is_accessible[space]
 }
 
 fn Model.offered(self, who: Int) -> Int? {
@@ -112,6 +116,19 @@ fn Model.set_need(edit self, who: Int, needs_access: Bool) {
   if @offered(who) is some(offer) and @would_strand(who, offer) { @end_ring(who) }
 }
 
+// Returns what it prints, or none if it's refused. Whoever needs and has an accessible space keeps
+// one.
+fn Model.mark(edit self, space: Int, is_accessible: Bool) -> Text? {
+  holder = @people.find_where(person => person.space == space) else panic("no space is vacant")
+  if @people[holder].needs_access and @is_accessible[space] and not is_accessible { return none }
+  @is_accessible[space] = is_accessible
+  for who in 0..unit_count {
+    if @offered(who) is some(offer) and @would_strand(who, offer) { @end_ring(who) }
+  }
+
+  "S{space} {if is_accessible { "is" } else { "isn't" }} accessible. U{holder} has it.\n"
+}
+
 fn names(people: [Int]) -> Text { people.map(who => "U{who}").join(" ") }
 
 // Returns what it prints.
@@ -155,21 +172,21 @@ fn yes_no(is_so: Bool) -> Str {
 fn Model.roster(self) -> Text {
   var text = "unit,space,accessible,needs_accessible\n"
   for who, person in @people {
-    is_accessible = person.space < accessible_count
+    is_accessible = @is_accessible[person.space]
     text.add("U{who},S{person.space},{yes_no(is_accessible)},{yes_no(person.needs_access)}\n")
   }
 
   text
 }
 
-fn describe(space: Int) -> Text {
-  if space < accessible_count { "S{space} (accessible)" } else { "S{space}" }
+fn Model.describe(self, space: Int) -> Text {
+  if @is_accessible[space] { "S{space} (accessible)" } else { "S{space}" }
 }
 
 // What the terminal tells this person.
 fn Model.status(self, who: Int) -> Text {
   person = @people[who]
-  var text = "U{who} has space {describe(person.space)}.\n"
+  var text = "U{who} has space {@describe(person.space)}.\n"
   if person.needs_access { text.add("Needs an accessible space.\n") }
   if person.left is some(space) { return "{text}Moved from S{space}: the ring is complete.\n" }
   if person.wishes.is_empty() { return "{text}No wishes.\n" }
@@ -183,7 +200,7 @@ fn Model.status(self, who: Int) -> Text {
   term = if @has_expired(who) { "expired after" } else { "until" }
   text.add("In a ring of {ring.size}, {term} {date(person.last_day)}:\n")
   for member in ring {
-    offer = describe(@offered(member) else panic("they're in a ring"))
+    offer = @describe(@offered(member) else panic("they're in a ring"))
     answer = if @people[member].has_confirmed { "confirmed" } else { "waiting" }
     text.add("  U{member}: S{@people[member].space} -> {offer}, {answer}\n")
   }
@@ -239,6 +256,13 @@ fn Model.compare_step(edit self, edit rng: random.Rng) {
   expect @run("list") == CommandResult { stdout: @roster() }
 }
 
+fn Model.post_for_everyone(edit self, edit rng: random.Rng) {
+  for who in 0..unit_count {
+    space = rng.below(unit_count)
+    if @post(who, space) { expect @run("post U{who} S{space}").exit_code == 0 }
+  }
+}
+
 fn with_model(scene: fn(edit Model)) {
   var model = Model { people: List.filled_by(unit_count, space => Person { space }) }
   first_roster = model.roster()
@@ -269,10 +293,7 @@ test "it agrees when the office sweeps, and terminals' dates differ" with scenar
     var swept = ""
     for _ in 0..25 {
       // A sweep seldom has anything to offer unless people have several wishes.
-      for who in 0..unit_count {
-        space = rng.below(unit_count)
-        if model.post(who, space) { expect model.run("post U{who} S{space}").exit_code == 0 }
-      }
+      model.post_for_everyone(edit rng)
 
       for _ in 0..8 {
         model.today += rng.below(4) - 1
@@ -287,5 +308,39 @@ test "it agrees when the office sweeps, and terminals' dates differ" with scenar
 
     // Otherwise this history would show little.
     expect swept.contains("Expired") and swept.contains("Offered")
+  })
+}
+
+// Has the office mark one space in both the model and the program.
+fn Model.compare_mark(edit self, space: Int, is_accessible: Bool) {
+  ring_count = @rings.size
+  line = @mark(space, is_accessible)
+  outcome = @run("mark S{space} {yes_no(is_accessible)}")
+  expect outcome.exit_code == if line is none { 1 } else { 0 }
+  expect outcome.stdout == (line else "")
+  expect outcome.stderr.contains("is called off") == (@rings.size < ring_count)
+  expect @run("rings") == CommandResult { stdout: @rings_table() }
+}
+
+test "it agrees when the office marks spaces" with scenarios {
+  var rng = random.new(u64(each(0..6)))
+  with_model((edit model) => {
+    var called_off = 0
+    for _ in 0..25 {
+      model.post_for_everyone(edit rng)
+      for _ in 0..6 {
+        model.compare_step(edit rng)
+        ring_count = model.rings.size
+        model.compare_mark(rng.below(unit_count), rng.below(2) == 0)
+        called_off += ring_count - model.rings.size
+      }
+
+      model.today += 3
+      stdout = model.sweep()
+      expect model.run("sweep") == CommandResult { stdout }
+    }
+
+    // Otherwise this history would show little.
+    expect called_off > 0 and (any who in 0..unit_count { model.people[who].space != who })
   })
 }
