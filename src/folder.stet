@@ -29,6 +29,11 @@ pub data Damaged { reason: Text }
 pub type Unknown = unit(Name) | space(Name)
 
 fn Complex.mark(edit self, marked: Space) {
+  claim @units == old @units and @spaces.size == (old @spaces).size
+  claim every i, was in old @spaces {
+    @spaces[i] == if was.name == marked.name { marked } else { was }
+  }
+
   @spaces = @spaces.map(space => if space.name == marked.name { marked } else { space })
 }
 
@@ -82,6 +87,8 @@ pub spec fn LockedFolder.holds_all(self, records: [Resident]) -> Bool {
   every record in records { @holds(record.unit) }
 }
 
+pub spec fn LockedFolder.holds_everyone(self) -> Bool { @units == @shared.complex.units }
+
 // Each unit that it holds has a byte in the lock file, and that byte is locked.
 spec fn LockedFolder.has_its_locks(self) -> Bool {
   roster = @shared.complex.units
@@ -133,6 +140,7 @@ pub fn SharedFolder.lock(self, units: [Name]) -> LockedFolder {
 
 pub fn SharedFolder.lock_all(self) -> LockedFolder {
   claim if succeeds { result.units == @complex.units and result.has_its_locks() }
+  claim if succeeds { result.holds_everyone() }
 
   held = locks.lock_all(@lock_file(), @lock_wait)
   LockedFolder { shared: self, locks: held, units: proof_only(@complex.units) }
@@ -195,13 +203,18 @@ pub fn SharedFolder.read_entries(self) -> List<Entry> {
   entries
 }
 
+// Reads the spaces again. They lack any mark that's still in the journal.
+pub fn LockedFolder.read_saved_complex(self) -> Complex {
+  spaces = read_json<Complex>(@shared.files, "complex.json").spaces
+  Complex { units: @shared.complex.units, spaces }
+}
+
 // Returns the complex with every mark that has been made. A mark locks every record, so no other
 // can be made while any lock is held.
 pub fn LockedFolder.read_complex(self) -> Complex {
   // The journal is read first, since another command may be finishing a mark that it has.
   unwritten = @shared.read_entries().filter_map(entry => entry.marked)
-  spaces = read_json<Complex>(@shared.files, "complex.json").spaces
-  var complex = Complex { units: @shared.complex.units, spaces }
+  var complex = @read_saved_complex()
   for marked in unwritten { complex.mark(marked) }
   complex
 }
@@ -234,7 +247,17 @@ pub fn LockedFolder.save_record(self, record: Resident) {
 // Only one command at a time gets here. It holds the lock of the space's holder, and a new mark
 // finishes every earlier one first.
 pub fn LockedFolder.save_mark(self, marked: Space) {
-  var complex = read_json<Complex>(@shared.files, "complex.json")
+  claim never uses files except [files.read, io.Folder.save]
+  claim if succeeds { io.Folder.save returned _ }
+  claim before io.Folder.save(_, name, contents, _, durable) {
+    name == "complex.json"
+      and durable
+      and any Complex.mark(changed, space) returned _ {
+        space == marked and json.spells(contents, changed)
+      }
+  }
+
+  var complex = @read_saved_complex()
   complex.mark(marked)
   @shared.files.save("complex.json", json.encode(complex))
 }

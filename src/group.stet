@@ -4,8 +4,8 @@ import time { Date }
 import uuid { Uuid }
 import ./calendar { Today }
 import ./promises {
-  could_be_ring, ends_only_own_offer, has_expired, is_fair, is_harmless_sweep, nobody_moves,
-  respects_last_days, whole_ring_moves, would_strand,
+  could_be_ring, ends_only_own_offer, has_expired, is_fair, is_fair_mark, is_harmless_sweep,
+  nobody_moves, respects_last_days, whole_ring_moves, would_strand,
 }
 import ./resident { Name, Resident, Space }
 
@@ -376,6 +376,27 @@ fn Group.set_need(edit self, actor: Size, needs_accessible: Bool) {
 // someone without the accessible space that they need and have.
 pub fn Group.mark(edit self, holder: Size, is_accessible: Bool) {
   require holder < @members.size
+
+  spec own = (old @members)[holder]
+  spec space = Space { name: own.space.name, is_accessible }
+  claim fails == (own.needs_accessible and own.space.is_accessible and not is_accessible)
+  claim if fails or space == own.space { @members == old @members }
+  claim if succeeds { is_fair_mark(old @members, @members, space) }
+
+  // A ring ends just if it would now strand someone. Otherwise only the space changes.
+  claim if succeeds and own.ring.size > 0 {
+    strands = any i in 0..@members.size {
+      would_strand(@members[i], @members[if i + 1 == @members.size { 0 } else { i + 1 }].space)
+    }
+
+    every i, was in old @members {
+      if strands {
+        @members[i].ring.is_empty()
+      } else {
+        @members[i] == if i == holder { Resident { ..was, space } } else { was }
+      }
+    }
+  }
 
   edit member = @members[holder]
   marked = Space { name: member.space.name, is_accessible }

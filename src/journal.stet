@@ -34,8 +34,15 @@ pub fn commit(locked: LockedFolder, entry: Entry) {
       and LockedFolder.remove_entry never called
   }
 
+  claim before LockedFolder.save_mark(_, space) {
+    entry.marked == space
+      and LockedFolder.save_entry returned _
+      and LockedFolder.remove_entry never called
+  }
+
   claim before LockedFolder.remove_entry(_, removed) {
     removed == entry
+      and (entry.marked is none or LockedFolder.save_mark returned _)
       and every record in entry.records { LockedFolder.save_record(_, record) returned _ }
   }
 

@@ -27,7 +27,8 @@ claim never uses journal.commit except [
 claim before store.save_changes(_, was, _) inside store.act,
     store.try_leave,
     store.try_offer,
-    store.sweep_ring {
+    store.sweep_ring,
+    store.mark {
   store.are_current(was)
 }
 
@@ -35,6 +36,7 @@ claim before LockedFolder.read_records(_, units) inside store.act,
   store.try_leave,
   store.try_offer,
   store.sweep_ring,
+  store.mark,
   store.snapshot { journal.are_settled(units) }
 
 // Nobody moves until the command has found that every resident has a space of their own.

@@ -95,6 +95,20 @@ pub spec fn is_harmless_sweep(was: [Resident], now: [Resident], today: Date) -> 
   }
 }
 
+// Someone has the marked space, and no other changes. Nobody moves, or loses an accessible space
+// that they need. Each record is otherwise as it was, or else just out of its ring.
+pub spec fn is_fair_mark(was: [Resident], now: [Resident], marked: Space) -> Bool {
+  now.size == was.size and now.any(each => each.space == marked) and every i, before in was {
+    space = now[i].space
+    kept = Resident { ..before, space }
+    freed = Resident { ..kept, ring: [], offer_id: none, last_day: none, has_confirmed: false }
+    space.name == before.space.name
+      and (space == before.space or space == marked)
+      and not would_strand(before, space)
+      and (now[i] == kept or now[i] == freed)
+  }
+}
+
 // The leaver has no wishes, everyone who named the same offer is free, and nothing else changes.
 pub spec fn ends_only_own_offer(was: [Resident], now: [Resident], leaver: Resident) -> Bool {
   now.size == was.size and every i, before in was {

@@ -7,8 +7,8 @@ import ./group { Action, Group }
 import ./journal
 import ./locks
 import ./promises {
-  ends_only_own_offer, have_own_spaces, has_expired, is_fair, is_harmless_sweep, is_whole_change,
-  pauses_fairly, respects_last_days,
+  ends_only_own_offer, have_own_spaces, has_expired, is_fair, is_fair_mark, is_harmless_sweep,
+  is_whole_change, nobody_moves, pauses_fairly, respects_last_days,
 }
 import ./resident { Name, Resident, Space }
 import ./search { Pool }
@@ -24,7 +24,7 @@ pub fn act(shared: SharedFolder, unit: Name, action: Action) -> Outcome {
   claim locks.are_all_released()
 
   claim before Group.apply(applied_to, actor, asked, today) {
-    asked == action
+    is_up_to_date(asked, action)
       and today == shared.today
       and applied_to.members.get(actor)?.unit == unit
       and are_current(applied_to.members)
@@ -39,6 +39,11 @@ pub fn act(shared: SharedFolder, unit: Name, action: Action) -> Outcome {
     result.was.unit == unit and any save_changes(_, was, saved) returned _ {
       was.has(result.was) and saved == result.group.members
     }
+  }
+
+  // Only a confirmation moves anyone.
+  claim before save_changes(_, was, saved) {
+    if action is :confirm(_) { has_checked_everyone() } else { nobody_moves(was, saved) }
   }
 
   // Nothing fails once it's saved, so the caller can always tell the resident.
@@ -70,8 +75,22 @@ pub fn act(shared: SharedFolder, unit: Name, action: Action) -> Outcome {
   }
 }
 
+// It's the same action, though a post has its spaces as they were last read under a lock.
+spec fn is_up_to_date(current: Action, action: Action) -> Bool {
+  if action is :post(wanted) {
+    current is :post(spaces)
+      and spaces.map(space => space.name) == wanted.map(space => space.name)
+      and last LockedFolder.read_complex returned complex
+      and every space in spaces { complex.spaces.has(space) }
+  } else {
+    current == action
+  }
+}
+
 // A post's spaces may have been marked since they were looked up.
 fn with_current_spaces(locked: LockedFolder, action: Action) -> Action {
+  claim if succeeds { is_up_to_date(result, action) }
+
   :post(spaces) = action else return action
   :post(locked.read_complex().spaces_named(spaces.map(space => space.name)))
 }
@@ -225,6 +244,17 @@ pub fn sweep_ring(shared: SharedFolder, units: [Name]) -> List<Resident>? {
 
 // Marks a space as accessible or not. The outcome is its holder's.
 pub fn mark(shared: SharedFolder, space: Space) -> Outcome {
+  claim locks.are_all_released()
+
+  // What's saved is what the mark made, and it's only reported once it's saved.
+  claim before save_changes(_, _, saved, marked) {
+    marked == space
+      and has_checked_everyone()
+      and any Group.mark(group, _, _) returned _ { group.members == saved }
+  }
+
+  claim if succeeds { save_changes returned _ }
+
   // Every record stays locked, so that no command goes on with the space as it was.
   locked = journal.lock_all_settled(shared)
   records = read_everyone(shared, locked)
@@ -234,10 +264,10 @@ pub fn mark(shared: SharedFolder, space: Space) -> Outcome {
   units = group_units(shared.complex, record)
   was = locked.read_records(units)
   var now = Group.of(was) else fail Disagreement { record }
-  holder = units.find(record.unit) else panic("a unit is in its own group")
+  holder = was.find(record) else panic("it's in its own group, and has stayed locked")
   now.mark(holder, space.is_accessible)
   save_changes(locked, was, now.members, marked: space)
-  Outcome { was: was[holder], group: now }
+  Outcome { was: record, group: now }
 }
 
 // These records were read under the locks that are still held, and no change has been saved since.
@@ -257,12 +287,20 @@ pub spec fn has_checked_everyone() -> Bool {
 
 fn save_changes(locked: LockedFolder, was: [Resident], now: [Resident], marked: Space? = none) {
   proved require locked.holds_all(was)
-  proved require is_fair(was, now) and group.are_different(now)
-  proved require respects_last_days(was, now, locked.today())
+  proved require group.are_different(now)
+  proved require if marked is some(space) {
+    is_fair_mark(was, now, space) and locked.holds_everyone()
+  } else {
+    is_fair(was, now) and respects_last_days(was, now, locked.today())
+  }
+
   proved require pauses_fairly(was, now, locked.today())
 
   // The whole change goes in one entry, which has nothing else.
-  claim before journal.commit(_, entry) { is_whole_change(entry.records, was, now) }
+  claim before journal.commit(_, entry) {
+    is_whole_change(entry.records, was, now) and entry.marked == marked
+  }
+
   claim if succeeds { now == was or journal.commit returned _ }
 
   records = now.filter(member => not was.has(member))
@@ -274,17 +312,18 @@ pub fn snapshot(shared: SharedFolder) -> List<Resident> {
   claim if succeeds { locks.are_all_released() }
   claim if succeeds { result.map(record => record.unit) == shared.complex.units }
   claim if succeeds {
-    last LockedFolder.read_complex returned complex and have_own_spaces(result, complex.spaces)
+    last LockedFolder.read_saved_complex returned complex
+      and have_own_spaces(result, complex.spaces)
   }
 
   read_everyone(shared, journal.lock_all_settled(shared))
 }
 
-// Fails if the records don't fit together.
+// Fails if the records don't fit together. Every half-done change has to have been finished.
 fn read_everyone(shared: SharedFolder, locked: LockedFolder) -> List<Resident> {
   proved require every unit in shared.complex.units { locked.holds(unit) }
 
   records = locked.read_records(shared.complex.units)
-  if locked.read_complex().find_damage(records) is some(damage) { fail damage }
+  if locked.read_saved_complex().find_damage(records) is some(damage) { fail damage }
   records
 }
