@@ -54,6 +54,17 @@ Swept: 1 expired, 1 offered.
 
 Those who hadn't confirmed are paused: they're offered no ring until they post or search.
 
+If a space is widened or repainted, or the roster had it wrong, the office runs
+`swapring lot mark B2-07 yes`, or `no`:
+
+```text
+B2-07 is accessible. 101동202호 has it.
+```
+
+A ring that has the space goes on. But whoever needs an accessible space, and has one, is never left
+without one. So marking their own space `no` is refused, and a ring that would now move them to an
+ordinary space is called off, with a warning on standard error.
+
 ## Commands
 
 | `swapring FOLDER …` | What it does |
@@ -65,6 +76,7 @@ Those who hadn't confirmed are paused: they're offered no ring until they post o
 | `withdraw UNIT [SPACE...]` | Takes back those wishes, or all. Withdrawing the offered space calls the ring off |
 | `need UNIT yes`, `need UNIT no` | Says whether the resident needs an accessible space |
 | `show UNIT` | Prints the resident's space, wishes and ring |
+| `mark SPACE yes`, `mark SPACE no` | Says whether the space is accessible, as if the roster had. It starts no search |
 | `list` | Prints who has which space, in the roster's format. Warns on standard error of each unit whose ring's records disagree |
 | `rings` | Prints each ring's members as CSV, with their moves, who has confirmed and the last day. Leaves out a ring that disagrees, and warns as `list` does |
 | `sweep` | Ends each expired ring, gives a last day to each that an older version made, and then searches for everyone who is free and isn't paused. Leaves out and warns as `rings` does |
@@ -96,19 +108,21 @@ Everyone who can write to the folder is trusted. If the terminals use different 
 in one group, make the folder inside a setgid folder of that group, and run every command with
 `umask 007`. It has only been tested on a local disk. A network disk has to honor `fcntl` locks,
 rename atomically, and show each terminal the others' changes at once. Update all the terminals
-together, since the previous version takes a record with a last day or a pause for damage.
+together, since older versions take a last day, a pause or a mark that's under way for damage.
 
 Each resident has a record of their own. A command locks just the records that it needs, in the
 roster's order (src/locks.stet), and writes them through a journal (src/journal.stet). If a terminal
-dies halfway, the next command that needs one of those records finishes the change. With 15,000
-units, a search, a list or a confirmation takes about 0.1 s, since each reads every record. If 3,000
-of them have 20 wishes each, a sweep that offers 1,500 rings takes about 4 s. Each ring is synced by
-itself, so a slow disk takes longer.
+dies halfway, the next command that needs one of those records finishes the change. A mark locks every
+record, and changes the holder's and complex.json. With 15,000 units, a search, a list, a mark
+or a confirmation takes about 0.1 s, since each reads every record. If 3,000 of them have 20 wishes
+each, a sweep that offers 1,500 rings takes about 4 s. Each ring is synced by itself, so a slow disk
+takes longer.
 
 Back up and restore the folder whole, while no command is running: replacing the file `locks` lets
 two commands hold one record. If one record is restored alone, it may hold a space that someone else
 has by now. Then every list, search and confirmation exits with 3 and names both units, so nobody
-moves until the files are mended by hand.
+moves until the files are mended by hand. They stop in the same way if a record, or complex.json, is
+restored from before a mark, and so has that space wrong. `mark` stops whenever `list` does.
 
 A restored record may also disagree with the others in a ring, as when it's from before their offer
 or from an earlier one. `list` warns of each unit whose record names such a ring. Their commands exit
@@ -132,7 +146,8 @@ Proved, for every change that's worked out from the records that a command has r
   happens exactly when the last member confirms in time, and nobody counts as having confirmed unless
   they did so in that offer. Those who move all have the same offer's id in their records.
 - A ring and its confirmations stay until it completes, a sweep finds it expired, or a member
-  withdraws the offered space or reports a need that rules it out. Then it ends for all of its members.
+  withdraws the offered space or reports a need that rules it out, or a mark rules it out. Then it
+  ends for all of its members.
 - Once a ring has a last day, that never changes, and no command with a later date moves its members.
 - A sweep moves nobody, changes no wish, and keeps each ring that hasn't expired, with its
   confirmations. Sweeping an expired ring frees all of its members, and pauses just those who hadn't
@@ -140,9 +155,13 @@ Proved, for every change that's worked out from the records that a command has r
 - Nobody else is paused. A paused resident joins no ring, and only their own post or search ends that.
 - Nobody who needs an accessible space, and has one, is left without one. Only a `need` command
   for their unit changes that need.
+- A mark moves nobody, changes no wish, need or pause, and changes no other space. It ends a ring just
+  if that would now take a member from an accessible space that they need to an ordinary one. Any
+  other ring keeps its last day and its confirmations. A mark that's already so changes no record.
 - Given units and spaces that exist, just these are refused: a post or a withdrawal of one's own
-  space, a post that would lose a needed accessible space, a withdrawal between a move and the next
-  post, and a confirmation of a space that's neither just moved to nor offered by an unexpired ring.
+  space, a post or a mark that would lose a needed accessible space, a withdrawal between a move and
+  the next post, and a confirmation of a space that's neither just moved to nor offered by an
+  unexpired ring.
 
 Proved, for a withdrawal from a ring whose records disagree:
 - It moves nobody. Of the members' records that it reads, it frees just those that name the same
@@ -152,14 +171,16 @@ Proved, of the locks that each command takes and the calls that it makes to the 
 - After `init`, it writes a record only while it holds that record's lock. It reads the records for
   a change, or for a list, under their locks too, and keeps them from that read through the write.
   A search reads without locks, but its ring is read again under them.
-- It starts no move or withdrawal from a ring that disagrees, and makes no list, until it has read
-  every unit's record and found that each has a different one of the roster's spaces.
+- It starts no move, mark or withdrawal from a ring that disagrees, and makes no list, until it has
+  read every unit's record and found that each has a different one of complex.json's spaces.
 - It holds one set of locks at a time, and takes each set in rising order or in one step.
 - Before it reads those records, it finishes each change to them that it found in the journal.
 - A change goes in one journal entry, which has every record that changed and none that differs from
   what was worked out. A change only succeeds once that entry has been written out.
 - No record is written before its entry is saved, and the entry isn't removed until every one of its
   records has been saved. Each of those saves is durable, and has the JSON of that record or entry.
+- A mark starts only with every record locked. Its entry has the marked space too, and complex.json
+  is durably saved with that, after the entry is saved and before it's removed.
 - A post whose save succeeds prints its receipt, even if its search fails. That's made from the record
   that the post replaced, which has any news of a move. The receipt's words are only tested.
 
@@ -175,6 +196,8 @@ Only tested:
 - That each offer gets a new id, and that a member can always withdraw from a ring that disagrees
   unless `list` stops too. Random histories restore single records.
 - That `list` warns of just the units whose rings disagree, and of none during races or after kills.
+- That a mark never makes a sound folder look damaged, that no mark undoes another space's, and that
+  a post goes by every mark that has been made, even a half-written one.
 - That the search finds the shortest ring, against a search of every ring.
 - That a sweep stops at damage before any change, reaches every ring that's due, and offers what
   each search would, in the roster's order. That `rings` shows just the rings that agree.
@@ -185,9 +208,9 @@ Only tested:
 
 Checked at run time:
 - That each file can be read as what it should be, and that the records of a ring agree whenever a
-  member acts or looks, and on every `list`, `rings` and `sweep`.
-- On those three, and on every search, confirmation and withdrawal from a ring that disagrees, that
-  each record has a different one of the roster's spaces. That check is proved to refuse just the
+  member acts or looks, and on every `list`, `rings` and `sweep`. A mark checks its holder's ring.
+- On those four, and on every search, confirmation and withdrawal from a ring that disagrees, that
+  each record has a different one of complex.json's spaces. That check is proved to refuse just the
   records that don't.
 
 An edit or a restored file that passes those checks isn't noticed. So a restored record can bring
