@@ -132,6 +132,9 @@ have completed.
 
 ## What's proved, and what's tested
 
+The proofs cover how a change is worked out and saved. That each command asks for the right change,
+with the unit, spaces, answer and date that it was given, is only tested.
+
 Proved, for every roster that's accepted:
 - No unit or space is in it twice.
 
@@ -153,15 +156,17 @@ Proved, for every change that's worked out from the records that a command has r
   confirmations. Sweeping an expired ring frees all of its members, and pauses just those who hadn't
   confirmed. Sweeping one with no last day gives it one, seven days on, and changes nothing else.
 - Nobody else is paused. A paused resident joins no ring, and only their own post or search ends that.
-- Nobody who needs an accessible space, and has one, is left without one. Only a `need` command
-  for their unit changes that need.
-- A mark moves nobody, changes no wish, need or pause, and changes no other space. It ends a ring just
-  if that would now take a member from an accessible space that they need to an ordinary one. Any
-  other ring keeps its last day and its confirmations. A mark that's already so changes no record.
-- Given units and spaces that exist, just these are refused: a post or a withdrawal of one's own
-  space, a post or a mark that would lose a needed accessible space, a withdrawal between a move and
-  the next post, and a confirmation of a space that's neither just moved to nor offered by an
-  unexpired ring.
+- Nobody who needs an accessible space, and has one, is left without one. A resident's need changes
+  only when they report a new one.
+- A mark moves nobody, changes no wish, need or pause, and changes no other space. It ends a ring
+  that would now take a member from an accessible space that they need to an ordinary one. Any other
+  ring keeps its last day and its confirmations. Marking a space as what it already is changes nothing.
+- Given units and spaces that exist, these are refused, and nothing else is:
+  - posting or withdrawing one's own space
+  - posting an ordinary space, if one needs an accessible space and has one
+  - marking an accessible space `no` while its holder needs it
+  - withdrawing after a move, until one's next post
+  - confirming a space, unless an unexpired ring offers it or one has just moved to it
 
 Proved, for a withdrawal from a ring whose records disagree:
 - It moves nobody. Of the members' records that it reads, it frees just those that name the same
@@ -169,10 +174,10 @@ Proved, for a withdrawal from a ring whose records disagree:
 
 Proved, of the locks that each command takes and the calls that it makes to the disk:
 - After `init`, it writes a record only while it holds that record's lock. It reads the records for
-  a change, or for a list, under their locks too, and keeps them from that read through the write.
-  A search reads without locks, but its ring is read again under them.
-- It starts no move, mark or withdrawal from a ring that disagrees, and makes no list, until it has
-  read every unit's record and found that each has a different one of complex.json's spaces.
+  a change under their locks too, and keeps those locks until it has written. A search reads without
+  locks, but its ring is read again under them.
+- Before a move, a mark, or a withdrawal from a ring that disagrees, it has read every unit's record
+  and found that each has one of the complex's spaces, and that no two have the same one.
 - It holds one set of locks at a time, and takes each set in rising order or in one step.
 - Before it reads those records, it finishes each change to them that it found in the journal.
 - A change goes in one journal entry, which has every record that changed and none that differs from
@@ -181,8 +186,8 @@ Proved, of the locks that each command takes and the calls that it makes to the 
   records has been saved. Each of those saves is durable, and has the JSON of that record or entry.
 - A mark starts only with every record locked. Its entry has the marked space too, and complex.json
   is durably saved with that, after the entry is saved and before it's removed.
-- A post whose save succeeds prints its receipt, even if its search fails. That's made from the record
-  that the post replaced, which has any news of a move. The receipt's words are only tested.
+- A post that's saved prints an answer, even if its search fails. That answer is made from the record
+  that the post replaced. That it says `Posted.`, and tells of any move in that record, is only tested.
 
 Those proofs are about one command at a time. They stop at the kernel's locks and the library's
 saves, and don't describe a crash or another process.
@@ -194,11 +199,13 @@ Only tested:
 - That `init` writes the roster's records, that each record is read from the file that it was saved
   in, and that every entry in the journal is found.
 - That each offer gets a new id, and that a member can always withdraw from a ring that disagrees
-  unless `list` stops too. Random histories restore single records.
+  unless `list` stops too. That this frees every member whose record names the same offer. Random
+  histories restore single records.
+- That `list` and `rings` show the records as they were at one moment, and stop at damage.
 - That `list` warns of just the units whose rings disagree, and of none during races or after kills.
 - That a mark never makes a sound folder look damaged, that no mark undoes another space's, and that
   a post goes by every mark that has been made, even a half-written one.
-- That the search finds the shortest ring, against a search of every ring.
+- That the search finds the shortest ring, against a search of every ring, and none longer than five.
 - That a sweep stops at damage before any change, reaches every ring that's due, and offers what
   each search would, in the roster's order. That `rings` shows just the rings that agree.
 - That no resident's command takes much longer than a list, even with wishes for every space, and
@@ -209,13 +216,14 @@ Only tested:
 Checked at run time:
 - That each file can be read as what it should be, and that the records of a ring agree whenever a
   member acts or looks, and on every `list`, `rings` and `sweep`. A mark checks its holder's ring.
-- On those four, and on every search, confirmation and withdrawal from a ring that disagrees, that
-  each record has a different one of complex.json's spaces. That check is proved to refuse just the
-  records that don't.
+- That each record has one of the complex's spaces, and that no two have the same one. Every `list`,
+  `rings`, `sweep`, mark, search and confirmation checks that, as does a withdrawal from a ring that
+  disagrees. The check itself is proved to give the right answer.
 
 An edit or a restored file that passes those checks isn't noticed. So a restored record can bring
-back a wish that was withdrawn. A ring that was called off comes back, with its confirmations, if
-all of its members' records are restored from that offer. Offers that an older version made have no
-ids, so two of those with the same members aren't told apart. A restored record can also bring back
-a pause, or undo one. If all of an older ring's records are restored from before it had a last day,
-it has none until the next sweep gives it a new one.
+back a wish that was withdrawn, or drop a need for an accessible space that was reported since. A ring
+that was called off comes back, with its confirmations, if all of its members' records are restored
+from that offer. Offers that an older version made have no ids, so two of those with the same members
+aren't told apart. A restored record can also bring back a pause, or undo one. If all of an older
+ring's records are restored from before it had a last day, it has none until the next sweep gives it
+a new one.

@@ -57,3 +57,13 @@ from this roster, on 2027-01-08:
 8. **A command that's waiting while the folder is restored reports a change that's lost.** With
    `mark A yes` waiting for a lock, rename the folder and put a backup in its place. The mark exits 0,
    but is made in the old folder. README.md does say to restore while no command is running.
+
+### What's called proved
+In a scratch copy, all 128 claims still proved with these six slips. The tests caught each one, and
+README.md now calls those jobs only tested.
+- `list` reads with no locks and no check for damage.
+- `show` clears the resident's need.
+- `withdraw UNIT SPACE` withdraws nothing.
+- `mark` swaps `yes` and `no`.
+- A withdrawal from a ring that disagrees frees no other member.
+- A ring may have six members.
