@@ -179,7 +179,8 @@ Proved, of the locks that each command takes and the calls that it makes to the 
 - Before a move, a mark, or a withdrawal from a ring that disagrees, it has read every unit's record
   and found that each has one of the complex's spaces, and that no two have the same one.
 - It holds one set of locks at a time, and takes each set in rising order or in one step.
-- Before it reads those records, it finishes each change to them that it found in the journal.
+- Before it reads the records for a change, it finishes each half-written change to them that it found
+  in the journal.
 - A change goes in one journal entry, which has every record that changed and none that differs from
   what was worked out. A change only succeeds once that entry has been written out.
 - No record is written before its entry is saved, and the entry isn't removed until every one of its
