@@ -67,3 +67,69 @@ README.md now calls those jobs only tested.
 - `mark` swaps `yes` and `no`.
 - A withdrawal from a ring that disagrees frees no other member.
 - A ring may have six members.
+
+## 2027-01-08, at 257ecb7 (a second look)
+
+**One minor bug: a slow sweep.** It takes a very large complex in which nearly everyone has many
+wishes. No wrong move, lost change or panic was found.
+
+### The bug: a sweep that has nothing to offer takes minutes
+- **Input.** 15,000 units, where `Un` has the ordinary space `Sn`, and a lower number is nearer the
+  entrance. Each posts 200 nearer spaces, or all of them if there are fewer: in Python,
+  `random.Random(n).sample(range(n), min(n, 200))`. No ring is possible. Then run `sweep`.
+- **The right answer.** `Swept: 0 expired, 0 offered.`, in seconds. README.md says that "a sweep of
+  15,000 units takes seconds", and allows wishes for every space. On this folder a `list` or a `search`
+  takes 0.2 s or less, and a Python script reads the records and shows that there's no ring in 1.4 s.
+- **What it did.** It gave that answer after 96 s, and after 107 s when it was run again.
+
+That folder was made by real posts. These had their wishes written into the records:
+
+| Units | Wishes | Sweep |
+|-|-|-|
+| 15,000 | In 30 zones of 500, each wants the whole of the next nearer zone | 179 s |
+| 5,000 | Each wants every nearer space | 75 s |
+| 15,000 | Each wants 50 nearer spaces | 24 s |
+| 15,000 | Each wants any 200 spaces, and 6,361 rings are offered | 14 s |
+| 15,000 | The nearest 3,000 each want 200 nearer spaces | 3 s |
+
+### What else was tried
+- 18,570 staged races, over 245 pairs of commands. One was stopped at each open, lock, listing and
+  rename in turn, while the other ran. They started from a ring that lacked one confirmation, a
+  half-written move, a half-written mark and a pause. The exit codes and the records were always those
+  of one command after the other, and none saw damage.
+- 400 folders made by four older versions, 161 of them with a half-written change. `list` and `show`
+  printed what the older version did, marks and sweeps worked, and all 208 rings completed.
+- README.md's setup for several accounts. The group and modes were kept. With the files owned by
+  someone else, and no power to override permissions, a move that was killed at each step was finished.
+- A full disk, a 70 s stall during a move, slow syncs, SIGINT, SIGTERM and SIGHUP during a move, and the
+  errors that network disks and old kernels give, all injected with `strace`.
+- Rosters as spreadsheets save them, names such as `null` and `1e5`, mistyped withdrawals, and odd
+  paths for the folder.
+
+Still not tried: a real power cut, a real network disk, and a real second account.
+
+### For the owner to decide
+Each of these was seen. The numbers go on from the last review's, and so does the roster. "The ring" is
+`post 101 B`, `post 102 A` and `confirm 101 B`.
+
+9. **After exit 3, `show` may not be able to say what happened.** In the ring, let the disk fill once
+   `confirm 102 A` has saved its journal entry. It exits 3 with `Use show to see whether the change
+   was made`. `show 102` and `list` then exit 3 with that same advice. The two have swapped, but can't
+   learn it until there's room. The same happens if 101's record is someone else's with mode 644, as
+   it could be after it's mended by hand. Should `show` and `list` answer when they can't write?
+10. **Copying a backup over the folder can bring back a later change.** Back up the ring, kill
+    `confirm 102 A` once its entry is saved, and run `cp -a backup/. lot/`. `list` shows the two swapped,
+    with no warning. If a post was killed after a swap, a backup from before that swap gives
+    `101 and 102 both have space B`. README.md says to restore the folder whole, but not that
+    the old one has to be moved away first.
+11. **One stray file in journal/ stops everyone, even from withdrawing.** With a `Thumbs.db` or
+    `desktop.ini` there, as Windows can leave on a share, `withdraw 101` exits 3 and names the file.
+    And if a backup tool drops journal/ because it's empty, `list` exits 3 until it's made by hand.
+12. **Ditto marks in a roster's extra column drop a resident.** Add a `note` column by hand, with a
+    note that starts with `"` on one row and one that ends with `"` on a later row. That's valid CSV for
+    one long note, so `init` leaves out each row after the first, up to and including the later one.
+    Only its count shows that, and a unit can't be added afterward. Should it refuse a cell of
+    several lines?
+13. **On a slow disk, a sweep can keep `list` and `mark` out.** With 50 ms a sync and 100 expired rings,
+    3 of 14 lists and marks exited 4 after their 10 s. Other residents' posts didn't wait. With 10 ms a
+    sync, none gave up.
