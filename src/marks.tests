@@ -287,3 +287,28 @@ test "an entry whose mark isn't in its records is reported, and not written" wit
     expect read_file("lot/complex.json") == complex
   })
 }
+
+// 104 needs an accessible space and has none. A ring offers them 105's E, until 2027-01-17.
+fn with_offer_of_access(scene: fn()) {
+  with_tickets_folder(() => {
+    run_all(["withdraw 101", "need 104 yes", "post 104 E", "post 105 D --today 2027-01-10"])
+    scene()
+  })
+}
+
+const waiting_for_104 = printed("""
+  105 has space E.
+  Wishes: D
+  In a ring of 2, until 2027-01-17:
+    105: E -> D, confirmed
+    104: D -> E, waiting
+  """)
+
+test "a ring waits for a new confirmation of a space that's no longer accessible" with scenarios {
+  with_offer_of_access(() => {
+    run_all(["need 104 {each("yes", "no")}", "confirm 104 E --today 2027-01-10", "mark E no"])
+    expect on_the_10th("confirm 105 D") == waiting_for_104
+    expect on_the_10th("confirm 104 E").stdout.ends_with("Moved from D: the ring is complete.\n")
+    expect spaces() == "ABCED"
+  })
+}
