@@ -83,6 +83,15 @@ pub spec fn pauses_fairly(was: [Resident], now: [Resident], today: Date) -> Bool
   }
 }
 
+// Given a ring's members in order, nobody's agreement to an accessible space becomes an agreement
+// to an ordinary one.
+pub spec fn respects_confirmations(was: [Resident], now: [Resident]) -> Bool {
+  now.size == was.size and every i, member in now {
+    next = if i + 1 == now.size { 0 } else { i + 1 }
+    if member.has_confirmed and was[next].space.is_accessible { now[next].space.is_accessible }
+  }
+}
+
 // Nobody moves or loses a wish, and each ring that hasn't expired stays, with its confirmations.
 pub spec fn is_harmless_sweep(was: [Resident], now: [Resident], today: Date) -> Bool {
   nobody_moves(was, now) and every i, before in was {

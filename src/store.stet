@@ -8,7 +8,7 @@ import ./journal
 import ./locks
 import ./promises {
   ends_only_own_offer, have_own_spaces, has_expired, is_fair, is_fair_mark, is_harmless_sweep,
-  is_whole_change, nobody_moves, pauses_fairly, respects_last_days,
+  is_whole_change, nobody_moves, pauses_fairly, respects_confirmations, respects_last_days,
 }
 import ./resident { Name, Resident, Space }
 import ./search { Pool }
@@ -295,6 +295,7 @@ fn save_changes(locked: LockedFolder, was: [Resident], now: [Resident], marked: 
   }
 
   proved require pauses_fairly(was, now, locked.today())
+  proved require respects_confirmations(was, now)
 
   // The whole change goes in one entry, which has nothing else.
   claim before journal.commit(_, entry) {
