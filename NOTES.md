@@ -31,6 +31,8 @@ owner wants?
 13. A mark moves nobody, and changes nobody's wishes or need.
 14. A mark is made whole or not at all, even if it's killed or races with another command, and it
     never makes a sound folder look damaged.
+15. I never move to an ordinary space on a confirmation that I gave while it was accessible, even if
+    the mark races with the last confirmation or is killed.
 
 ## Other rules
 - The terminal is trusted to name the resident who is using it.
@@ -40,6 +42,9 @@ owner wants?
 - After a mark, every command treats the space as if the roster had said so, whoever has it by then.
   Wishes that the mark rules out stay listed, and count again if it's undone. A mark starts no search
   and ends no pause. Marking a space as what it already is changes nothing.
+- A confirmation that a mark takes away counts as never given, so a sweep pauses that member if the
+  ring expires. That holds even if it had expired before the mark.
+- A confirmation is given when it's saved. So one that waited for a mark's locks comes after the mark.
 - Someone who needs an accessible space may move to another. Anyone may take one whose holder doesn't
   need it.
 - A ring has two to five members.

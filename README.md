@@ -65,6 +65,12 @@ A ring that has the space goes on. But whoever needs an accessible space, and ha
 without one. So marking their own space `no` is refused, and a ring that would now move them to an
 ordinary space is called off, with a warning on standard error.
 
+If an accessible space becomes ordinary and its ring goes on, the member who is offered it loses any
+confirmation, whatever their need, and undoing the mark doesn't restore it. A warning on standard
+error names that member even if they hadn't confirmed. **A confirmation given after the mark counts,**
+so the office should tell them at once. Repeating a mark doesn't warn again, so if one was killed or
+failed, look in `rings` for who is offered the space.
+
 ## Commands
 
 | `swapring FOLDER …` | What it does |
@@ -148,9 +154,9 @@ Proved, for every change that's worked out from the records that a command has r
 - Either nobody moves, or every member of one ring moves to the space that it offered them. That
   happens exactly when the last member confirms in time, and nobody counts as having confirmed unless
   they did so in that offer. Those who move all have the same offer's id in their records.
-- A ring and its confirmations stay until it completes, a sweep finds it expired, or a member
-  withdraws the offered space or reports a need that rules it out, or a mark rules it out. Then it
-  ends for all of its members.
+- A ring stays until it completes, a sweep finds it expired, or a member withdraws the offered space
+  or reports a need that rules it out, or a mark rules it out. Then it ends for all of its members.
+  Until then, only a mark takes a confirmation away.
 - Once a ring has a last day, that never changes, and no command with a later date moves its members.
 - A sweep moves nobody, changes no wish, and keeps each ring that hasn't expired, with its
   confirmations. Sweeping an expired ring frees all of its members, and pauses just those who hadn't
@@ -160,7 +166,9 @@ Proved, for every change that's worked out from the records that a command has r
   only when they report a new one.
 - A mark moves nobody, changes no wish, need or pause, and changes no other space. It ends a ring
   that would now take a member from an accessible space that they need to an ordinary one. Any other
-  ring keeps its last day and its confirmations. Marking a space as what it already is changes nothing.
+  ring keeps its last day and its confirmations, except that whoever is offered a space that becomes
+  ordinary loses theirs. Marking a space as what it already is changes nothing.
+- No change makes the space that a member is offered ordinary and leaves them confirmed.
 - Given units and spaces that exist, these are refused, and nothing else is:
   - posting or withdrawing one's own space
   - posting an ordinary space, if one needs an accessible space and has one
@@ -222,9 +230,10 @@ Checked at run time:
   disagrees. The check itself is proved to give the right answer.
 
 An edit or a restored file that passes those checks isn't noticed. So a restored record can bring
-back a wish that was withdrawn, or drop a need for an accessible space that was reported since. A ring
-that was called off comes back, with its confirmations, if all of its members' records are restored
-from that offer. Offers that an older version made have no ids, so two of those with the same members
+back a wish that was withdrawn or a confirmation that a mark took away, or drop a need for an
+accessible space that was reported since. A ring that was called off comes back, with its
+confirmations, if all of its members' records are restored from that offer.
+Offers that an older version made have no ids, so two of those with the same members
 aren't told apart. A restored record can also bring back a pause, or undo one. If all of an older
 ring's records are restored from before it had a last day, it has none until the next sweep gives it
 a new one.

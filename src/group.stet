@@ -5,7 +5,7 @@ import uuid { Uuid }
 import ./calendar { Today }
 import ./promises {
   could_be_ring, ends_only_own_offer, has_expired, is_fair, is_fair_mark, is_harmless_sweep,
-  nobody_moves, respects_last_days, whole_ring_moves, would_strand,
+  nobody_moves, respects_confirmations, respects_last_days, whole_ring_moves, would_strand,
 }
 import ./resident { Name, Resident, Space }
 
@@ -73,6 +73,13 @@ pub fn next_space(members: [Resident], at: Size) -> read Space {
   require at < members.size
 
   members[if at + 1 == members.size { 0 } else { at + 1 }].space
+}
+
+// The position of the member whom the ring offers the holder's space.
+pub fn taker_of(members: [Resident], holder: Size) -> Size {
+  require holder < members.size
+
+  if holder == 0 { members.size - 1 } else { holder - 1 }
 }
 
 pub fn Group.is_ring(self) -> Bool { not are_free(@members) }
@@ -373,17 +380,21 @@ fn Group.set_need(edit self, actor: Size, needs_accessible: Bool) {
 }
 
 // Marks the member's space as accessible or not. Their ring goes on, unless it would now leave
-// someone without the accessible space that they need and have.
+// someone without the accessible space that they need and have. If the space becomes ordinary,
+// whoever is offered it has to confirm again.
 pub fn Group.mark(edit self, holder: Size, is_accessible: Bool) {
   require holder < @members.size
 
   spec own = (old @members)[holder]
   spec space = Space { name: own.space.name, is_accessible }
-  claim fails == (own.needs_accessible and own.space.is_accessible and not is_accessible)
+  spec becomes_ordinary = own.space.is_accessible and not is_accessible
+  claim fails == (own.needs_accessible and becomes_ordinary)
   claim if fails or space == own.space { @members == old @members }
   claim if succeeds { is_fair_mark(old @members, @members, space) }
+  claim respects_confirmations(old @members, @members)
 
-  // A ring ends just if it would now strand someone. Otherwise only the space changes.
+  // A ring ends just if it would now strand someone. Otherwise only the space changes, and the
+  // confirmation of whoever was offered it as accessible.
   claim if succeeds and own.ring.size > 0 {
     strands = any i in 0..@members.size {
       would_strand(@members[i], @members[if i + 1 == @members.size { 0 } else { i + 1 }].space)
@@ -392,8 +403,12 @@ pub fn Group.mark(edit self, holder: Size, is_accessible: Bool) {
     every i, was in old @members {
       if strands {
         @members[i].ring.is_empty()
+      } else if i == holder {
+        @members[i] == Resident { ..was, space }
+      } else if becomes_ordinary and holder == if i + 1 == @members.size { 0 } else { i + 1 } {
+        @members[i] == Resident { ..was, has_confirmed: false }
       } else {
-        @members[i] == if i == holder { Resident { ..was, space } } else { was }
+        @members[i] == was
       }
     }
   }
@@ -403,6 +418,7 @@ pub fn Group.mark(edit self, holder: Size, is_accessible: Bool) {
   if marked == member.space { return }
   if not member.can_use(marked) { fail Refusal.needed(marked.name, member.unit) }
   member.space = marked
+  if not is_accessible { @members[taker_of(@members, holder)].has_confirmed = false }
   call_off_if_broken(edit @members)
 }
 

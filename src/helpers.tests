@@ -42,6 +42,11 @@ pub fn disagreeing(unit: Str) -> CommandResult {
   damaged("the records of {unit}'s ring disagree. To leave it: withdraw {unit}")
 }
 
+pub fn offer_warning(unit: Str, space: Str) -> Text {
+  "swapring: warning: tell {unit} that {space}, which their ring offers, is no longer accessible. "
+    + "Any confirmation that they gave doesn't count\n"
+}
+
 pub fn is_in_ring(unit: Str) -> Bool {
   shown = swapring("show {unit}")
   expect shown.exit_code == 0

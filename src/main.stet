@@ -169,6 +169,10 @@ fn mark(shared: SharedFolder, space: Space) {
   Console.print(report.marked(space, outcome.was.unit))
   if not outcome.was.ring.is_empty() and not outcome.group.is_ring() {
     io.print_error("swapring: warning: {report.called_off(outcome.group.members)}")
+  } else if outcome.group.is_ring()
+      and outcome.was.space.is_accessible
+      and not space.is_accessible {
+    io.print_error("swapring: warning: {report.offer_changed(outcome.group.members, space)}")
   }
 }
 

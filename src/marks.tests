@@ -4,8 +4,9 @@ import server/scenarios {
   CommandResult, check_all_or_nothing, check_concurrent, power_loss, read_file, write_file,
 }
 import ./helpers {
-  back_up, damaged, first_roster, is_in_ring, old_101, old_102, printed, restore, run_all, spaces,
-  stopped, swapring, with_complex, with_disagreeing_ring, with_last_to_confirm, with_roster,
+  back_up, damaged, first_roster, is_in_ring, offer_warning, old_101, old_102, printed, restore,
+  run_all, spaces, stopped, swapring, with_complex, with_disagreeing_ring, with_last_to_confirm,
+  with_roster,
 }
 
 fn all_files() -> List<Text?> {
@@ -149,6 +150,8 @@ test "a ring goes on if its member with a need loses no accessible space" with s
   with_last_to_confirm(() => {
     run_all(["need 101 yes", "mark B yes", "mark B no", "mark B yes", "mark A yes"])
     run_all(["confirm 103 A"])
+    expect spaces() == "ABCDE"  // Undoing B's mark didn't restore 101's confirmation.
+    run_all(["confirm 101 B"])
     expect spaces() == "BCADE"
   })
 }
@@ -296,6 +299,11 @@ fn with_offer_of_access(scene: fn()) {
   })
 }
 
+const warned_of_104 = CommandResult {
+  ..printed("E isn't accessible. 105 has it."),
+  stderr: offer_warning("104", "E"),
+}
+
 const waiting_for_104 = printed("""
   105 has space E.
   Wishes: D
@@ -306,9 +314,56 @@ const waiting_for_104 = printed("""
 
 test "a ring waits for a new confirmation of a space that's no longer accessible" with scenarios {
   with_offer_of_access(() => {
-    run_all(["need 104 {each("yes", "no")}", "confirm 104 E --today 2027-01-10", "mark E no"])
+    run_all(["need 104 {each("yes", "no")}", "confirm 104 E --today 2027-01-10"])
+    expect on_the_10th("mark E no") == warned_of_104
     expect on_the_10th("confirm 105 D") == waiting_for_104
     expect on_the_10th("confirm 104 E").stdout.ends_with("Moved from D: the ring is complete.\n")
     expect spaces() == "ABCED"
+  })
+}
+
+test "a mark names a member who hasn't confirmed, and its repeat takes nothing" with scenarios {
+  with_offer_of_access(() => {
+    expect on_the_10th("mark E no") == warned_of_104
+    run_all(["confirm 104 E --today 2027-01-10"])
+    expect on_the_10th("mark E no") == printed("E isn't accessible. 105 has it.")
+    run_all(["confirm 105 D --today 2027-01-10"])
+    expect spaces() == "ABCED"
+  })
+}
+
+test "a sweep pauses whoever lost their confirmation to a mark" with scenarios {
+  with_offer_of_access(() => {
+    run_all(["confirm 104 E --today 2027-01-10"])
+    expect swapring("mark E no --today {each("2027-01-17", "2027-01-18")}") == warned_of_104
+    expect swapring("sweep --today 2027-01-18")
+      == printed("Expired: 105 104. Paused: 105 104.\nSwept: 1 expired, 0 offered.")
+  })
+}
+
+test "whatever fails as a mark races the last confirmation, nobody gets less than they agreed to"
+    with scenarios {
+  with_offer_of_access(() => {
+    run_all(["confirm 104 E --today 2027-01-10"])
+    (confirmed, marked) =
+      simulate(() => tasks.all(() => on_the_10th("confirm 105 D"), () => on_the_10th("mark E no")))
+    power_loss()
+
+    // This would complete the ring if the mark had been made only in part.
+    run_all(["confirm 105 D --today 2027-01-10"])
+    rows = swapring("list").stdout.lines()[4..].join(" ")
+    (moved, kept) = ("104,E,yes,yes 105,D,no,no", "104,D,no,yes 105,E,no,no")
+    expect rows == moved or rows == kept
+    if confirmed.stdout.contains("Moved") or marked.exit_code == 1 { expect rows == moved }
+    if confirmed == waiting_for_104 or marked.exit_code == 0 { expect rows == kept }
+  })
+}
+
+test "a mark that takes a confirmation and the last confirmation take turns" with scenarios {
+  with_offer_of_access(() => {
+    run_all(["confirm 104 E --today 2027-01-10"])
+    (mark, confirm) = ("lot mark E no", "lot confirm 105 D --today 2027-01-10")
+    (first, second) = each((mark, confirm), (confirm, mark))
+    check_concurrent(first, second, reads: ["lot list", "lot rings"], busy: ["is busy"])
   })
 }

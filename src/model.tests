@@ -3,6 +3,7 @@
 import random
 import time
 import server/scenarios { CommandResult, run_command }
+import ./helpers { offer_warning }
 import ./main as swapring
 
 const unit_count = 6
@@ -116,11 +117,21 @@ fn Model.set_need(edit self, who: Int, needs_access: Bool) {
   if @offered(who) is some(offer) and @would_strand(who, offer) { @end_ring(who) }
 }
 
+// Whoever is offered the space, if this mark would make it ordinary.
+fn Model.let_down_by(self, space: Int, is_accessible: Bool) -> Int? {
+  for who in 0..unit_count {
+    if @offered(who) == space and @is_accessible[space] and not is_accessible { return who }
+  }
+
+  none
+}
+
 // Returns what it prints, or none if it's refused. Whoever needs and has an accessible space keeps
 // one.
 fn Model.mark(edit self, space: Int, is_accessible: Bool) -> Text? {
   holder = @people.find_where(person => person.space == space) else panic("no space is vacant")
   if @people[holder].needs_access and @is_accessible[space] and not is_accessible { return none }
+  if @let_down_by(space, is_accessible) is some(who) { @people[who].has_confirmed = false }
   @is_accessible[space] = is_accessible
   for who in 0..unit_count {
     if @offered(who) is some(offer) and @would_strand(who, offer) { @end_ring(who) }
@@ -314,11 +325,16 @@ test "it agrees when the office sweeps, and terminals' dates differ" with scenar
 // Has the office mark one space in both the model and the program.
 fn Model.compare_mark(edit self, space: Int, is_accessible: Bool) {
   ring_count = @rings.size
+  let_down = @let_down_by(space, is_accessible)
   line = @mark(space, is_accessible)
   outcome = @run("mark S{space} {yes_no(is_accessible)}")
   expect outcome.exit_code == if line is none { 1 } else { 0 }
   expect outcome.stdout == (line else "")
   expect outcome.stderr.contains("is called off") == (@rings.size < ring_count)
+  if line is not none and @rings.size == ring_count {
+    expect outcome.stderr == (let_down.map(who => offer_warning("U{who}", "S{space}")) else "")
+  }
+
   expect @run("rings") == CommandResult { stdout: @rings_table() }
 }
 

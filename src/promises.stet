@@ -105,16 +105,18 @@ pub spec fn is_harmless_sweep(was: [Resident], now: [Resident], today: Date) -> 
 }
 
 // Someone has the marked space, and no other changes. Nobody moves, or loses an accessible space
-// that they need. Each record is otherwise as it was, or else just out of its ring.
+// that they need. Each record is otherwise as it was, or else just out of its ring. It may lose
+// just its confirmation if the space is marked ordinary.
 pub spec fn is_fair_mark(was: [Resident], now: [Resident], marked: Space) -> Bool {
   now.size == was.size and now.any(each => each.space == marked) and every i, before in was {
     space = now[i].space
     kept = Resident { ..before, space }
-    freed = Resident { ..kept, ring: [], offer_id: none, last_day: none, has_confirmed: false }
+    waiting = Resident { ..kept, has_confirmed: false }
+    freed = Resident { ..waiting, ring: [], offer_id: none, last_day: none }
     space.name == before.space.name
       and (space == before.space or space == marked)
       and not would_strand(before, space)
-      and (now[i] == kept or now[i] == freed)
+      and (now[i] == kept or now[i] == freed or (now[i] == waiting and not marked.is_accessible))
   }
 }
 
