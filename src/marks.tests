@@ -103,6 +103,14 @@ test "a mark leaves an expired ring to the sweep, and ends no pause" with scenar
   })
 }
 
+fn refused_mark(unit: Str, space: Str) -> CommandResult {
+  stopped(
+    1,
+    "{unit} needs an accessible space, and has {space}, so {space} still counts as accessible. "
+      + "To record the change: need {unit} no, then mark {space} no, then need {unit} yes",
+  )
+}
+
 test "a mark doesn't leave its holder without the accessible space that they need" with scenarios {
   with_complex(() => {
     files = all_files()
@@ -111,6 +119,14 @@ test "a mark doesn't leave its holder without the accessible space that they nee
 
     run_all(["need 104 no", "mark D no", "need 104 yes", "mark D no"])
     expect swapring("list").stdout.contains("104,D,no,yes\n")
+  })
+}
+
+test "a refused mark says how to record the change, or undo a mistaken one" with scenarios {
+  with_tickets_folder(() => {
+    run_all(["need 104 yes", "mark D yes"])
+    (unit, space) = each(("103", "C"), ("104", "D"))
+    expect swapring("mark {space} no") == refused_mark(unit, space)
   })
 }
 
