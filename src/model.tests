@@ -360,3 +360,34 @@ test "it agrees when the office marks spaces" with scenarios {
     expect called_off > 0 and (any who in 0..unit_count { model.people[who].space != who })
   })
 }
+
+// Runs the commands that a refusal gives. They have to record the mark, and keep the holder's need.
+fn Model.follow_advice(edit self, holder: Int) {
+  space = @people[holder].space
+  refused = @run("mark S{space} no")
+  (_, advice) = refused.stderr.trim().cut_text("To record the change: ")
+  expect refused.exit_code == 1 and advice is not none
+  for command in (advice else "").split_text(", then ") { expect @run(command).exit_code == 0 }
+
+  @set_need(holder, false)
+  expect @mark(space, false) is not none
+  @set_need(holder, true)
+  expect @run("list") == CommandResult { stdout: @roster() }
+  expect @run("rings") == CommandResult { stdout: @rings_table() }
+}
+
+test "the office can get past any refused mark by doing as it says" with scenarios {
+  var rng = random.new(u64(each(0..4)))
+  with_model(
+    (edit model) => for _ in 0..15 {
+      model.post_for_everyone(edit rng)
+      for _ in 0..3 { model.compare_step(edit rng) }
+
+      holder = rng.below(unit_count)
+      model.compare_mark(model.people[holder].space, true)
+      model.set_need(holder, true)
+      expect model.run("need U{holder} yes").exit_code == 0
+      model.follow_advice(holder)
+    }
+  )
+}
