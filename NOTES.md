@@ -1,15 +1,7 @@
 # Notes
 
 ## Open questions
-The ticket for `mark` clashes with rule 6 in two cases, and rule 6 is kept in both. Is that what the
-owner wants?
-- **`mark SPACE no` is refused, with exit 1, if the space is accessible and its holder needs that.**
-  The ticket has no such refusal, but the mark would leave them without one. The office can mark it
-  once they've moved. If it has to be recorded sooner, `need UNIT no`, the mark and `need UNIT yes`
-  do that.
-- **A mark calls off a ring that would now take a member from an accessible space that they need to
-  an ordinary one.** The ticket says that a ring goes on. The mark is made, and warns on standard
-  error. Every other ring does go on.
+None.
 
 ## Rules that must always hold
 1. I always have exactly one space, and nobody else has it too.

@@ -65,6 +65,15 @@ A ring that has the space goes on. But whoever needs an accessible space, and ha
 without one. So marking their own space `no` is refused, and a ring that would now move them to an
 ordinary space is called off, with a warning on standard error.
 
+After a refusal, the space still counts as accessible, and may be offered to others in need. To record
+that it isn't, or to undo a mistaken `yes`, run the three commands that the refusal gives:
+
+```sh
+swapring lot need 102동404호 no
+swapring lot mark B1-09 no
+swapring lot need 102동404호 yes
+```
+
 If an accessible space becomes ordinary and its ring goes on, the member who is offered it loses any
 confirmation, whatever their need, and undoing the mark doesn't restore it. A warning on standard
 error names that member even if they hadn't confirmed. **A confirmation given after the mark counts,**

@@ -114,7 +114,7 @@ fn refused_mark(unit: Str, space: Str) -> CommandResult {
 test "a mark doesn't leave its holder without the accessible space that they need" with scenarios {
   with_complex(() => {
     files = all_files()
-    expect swapring("mark D no") == stopped(1, "104 needs an accessible space, and has D")
+    expect swapring("mark D no") == refused_mark("104", "D")
     expect all_files() == files
 
     run_all(["need 104 no", "mark D no", "need 104 yes", "mark D no"])

@@ -84,7 +84,9 @@ pub fn refusal(reason: Refusal) -> Text {
     :not_offered(space) => "no ring offers you {space} now"
     :expired(last_day) => "your ring expired after {last_day}"
     :too_late(space) => "too late: your ring is complete, and your space is now {space}"
-    :needed(space, holder) => "{holder} needs an accessible space, and has {space}"
+    :needed(space, holder) =>
+      "{holder} needs an accessible space, and has {space}, so {space} still counts as accessible. "
+        + "To record the change: need {holder} no, then mark {space} no, then need {holder} yes"
   }
 }
 
