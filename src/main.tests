@@ -34,6 +34,24 @@ test "a bad roster makes no folder" with scenarios {
   })
 }
 
+test "ditto marks in an extra column make no folder, unless they're quoted" with scenarios {
+  with_roster(() => {
+    ditto = "unit,space,accessible,needs_accessible,note\n101,A,no,no,by the lift\n"
+      + "102,B,no,no,\"\n103,C,yes,yes,\"\n104,D,no,yes,\n105,E,yes,no,\n"
+    write_file("ditto.csv", ditto)
+    expect swapring("init ditto.csv") == stopped(
+      2,
+      "the roster can't be used: a cell that starts on line 3 has a line break or an unclosed quote",
+    )
+    expect swapring("list") == stopped(3, "\"lot\": no such file or folder")
+
+    quoted = ditto.replace(`"`, `""""`).replace("by the lift", `"by the lift, level 1"`)
+    write_file("quoted.csv", quoted.replace("\n", "\r\n"))
+    expect swapring("init quoted.csv") == printed("Made the folder for 5 residents.")
+    expect spaces() == "ABCDE"
+  })
+}
+
 test "init names the folder if its parent is missing" with scenarios {
   with_roster(() => {
     expect run_command("missing/lot init roster.csv")
