@@ -1,3 +1,5 @@
+import random
+
 const header = "unit,space,accessible,needs_accessible\n"
 
 fn problem(rows: Str) -> Text {
@@ -24,5 +26,48 @@ test "a roster gives each unit one space of its own" {
 test "a bad cell is reported with its line" {
   for row in ["../1,A,no,no", "101,,no,no", "101,A,maybe,no", "101,A,no,", "101,A,no"] {
     expect problem("100,Z,no,no\n{row}\n").contains("line 3")
+  }
+}
+
+const whole_notes: List<Text> = ["", "by the lift", `""`, `""""`, `"a, b"`, `"5"" pipe, ""wide"""`]
+const broken_notes: List<Text> = [`"`, `"""`, `"a, b`, "\"a\nb\"", "\"a\r\n\r\n\"", "\"a\rb\""]
+
+const plain_rows: List<Text> = [
+  header.trim(),
+  "101,A,no,no",
+  "102,B,yes,no",
+  "103,C,yes,yes",
+  "104,D,no,yes",
+]
+
+// Adds a note to each row. Returns that roster, and the line of the first note that's broken.
+fn draw_roster(seed: u64) -> (Text, Int?) {
+  var rng = random.new(seed)
+  (ending, is_note_first) = (["\n", "\r\n"][rng.below(2)], rng.below(2) == 0)
+  var text = "\u{feff}".repeat(rng.below(2)), broken_lines = List<Int>()
+  for row in plain_rows {
+    is_broken = rng.below(4) == 0
+    if is_broken { broken_lines.push(text.count("\n") + 1) }
+    note =
+      rng.choice(if is_broken { broken_notes } else { whole_notes }) else panic("there are some")
+    text.add(if is_note_first { "{note},{row}" } else { "{row},{note}" })
+    text.add(ending.repeat(1 + rng.below(2)))
+  }
+
+  (text, broken_lines.first())
+}
+
+test "a roster that's accepted has every resident's line" (seed: u64) {
+  residents = parse(draw_roster(seed).0) catch _ { return }
+  expect format(residents) == "{plain_rows.join("\n")}\n"
+}
+
+test "just a note with a line break is refused, and the first one's line is named" (seed: u64) {
+  (text, broken_line) = draw_roster(seed)
+  if broken_line is some(line) {
+    named = "a cell that starts on line {line} has a line break or an unclosed quote"
+    expect (format(parse(text)) catch e { e.reason }) == named
+  } else {
+    expect parse(text).size == 4
   }
 }
