@@ -25,6 +25,7 @@ None.
     never makes a sound folder look damaged.
 15. I never move to an ordinary space on a confirmation that I gave while it was accessible, even if
     the mark races with the last confirmation or is killed.
+16. If `init` succeeds, every resident's line in the roster is in the folder.
 
 ## Other rules
 - The terminal is trusted to name the resident who is using it.
@@ -77,6 +78,7 @@ None.
   one is refused.
 - A name is 1 to 100 bytes of Hangul syllables, Latin letters, digits and inner hyphens. It has to be
   typed as the roster has it, and no two units or spaces there may differ only in case.
+- In a roster's cell, a carriage return by itself counts as a line break too.
 - Records from different offers disagree, even if the members are the same. Two offers from before
   offers had ids aren't told apart. Such a ring keeps its confirmations, and can complete.
 - Records that give one offer different last days disagree, as they do if only some give one. They

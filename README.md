@@ -84,7 +84,7 @@ failed, look in `rings` for who is offered the space.
 
 | `swapring FOLDER …` | What it does |
 |-|-|
-| `init ROSTER` | Makes FOLDER, which mustn't exist yet, from a CSV file in UTF-8 |
+| `init ROSTER` | Makes FOLDER, which mustn't exist yet, from a CSV file in UTF-8. Extra columns are ignored. No cell may have a line break, even in quotes: `init` refuses that roster, and names the line on which the first such cell starts |
 | `post UNIT SPACE...` | Adds spaces that the resident would accept, and then searches |
 | `search UNIT` | Looks for the shortest ring of two to five that has the resident, and offers it |
 | `confirm UNIT SPACE` | Agrees to move to the space that the ring offers |

@@ -18,6 +18,12 @@ pub fn parse(text: Str) -> List<Resident> {
     }
   }
 
+  if first_broken_cell(text) is some(line) {
+    fail Invalid {
+      reason: "a cell that starts on line {line} has a line break or an unclosed quote",
+    }
+  }
+
   rows = csv.decode<Row>(text, ',') catch e { fail Invalid { reason: "{e}" } }
   if rows.is_empty() { fail Invalid { reason: "it has no residents" } }
   if first_repeat(rows.map(row => row.unit)) is some(unit) {
@@ -33,6 +39,21 @@ pub fn parse(text: Str) -> List<Resident> {
     space: Space { name: row.space, is_accessible: row.accessible is :yes },
     needs_accessible: row.needs_accessible is :yes,
   })
+}
+
+// CSV lets a quoted cell run over several lines, so two stray quotes would swallow the residents
+// between them. Returns the number of the first line that starts such a cell.
+fn first_broken_cell(text: Str) -> Int? {
+  for index, line in text.lines() {
+    rows = csv.rows(line, ',') catch e {
+      // Any other mistake is reported when the whole roster is read.
+      return if e.kind is :unclosed_quote { index + 1 } else { none }
+    }
+
+    if rows.any(row => row.any(cell => cell.has('\r'))) { return index + 1 }
+  }
+
+  none
 }
 
 // Ignores case, since b2-041 beside B2-041 is a slip, and some disks take them for one file.
