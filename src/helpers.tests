@@ -1,5 +1,6 @@
 // A complex of five on a simulated machine, for the tests that run the real main.
-import server/scenarios { CommandResult, read_file, run_command, write_file }
+import io
+import server/scenarios { CommandResult, main_host, read_file, run_command, write_file }
 import ./main as program
 
 // D and E are accessible, and 104 needs that.
@@ -83,6 +84,9 @@ pub fn back_up(unit: Str) -> Text {
 }
 
 pub fn restore(unit: Str, backup: Str) { write_file("lot/residents/{unit}.json", backup) }
+
+// Drops the empty folder, as a backup tool may.
+pub fn drop_journal() { main_host().run_function(() => io.remove("lot/journal")) }
 
 pub fn alter_record(unit: Str, from: Str, to: Str) {
   saved = read_file("lot/residents/{unit}.json") else ""

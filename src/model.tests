@@ -2,8 +2,8 @@
 // locks or groups. Unit n is called Un and starts with space Sn. Days are counted from 0.
 import random
 import time
-import server/scenarios { CommandResult, run_command }
-import ./helpers { offer_warning }
+import server/scenarios { CommandResult, read_file, run_command, write_file }
+import ./helpers { back_up, drop_journal, offer_warning }
 import ./main as swapring
 
 const unit_count = 6
@@ -390,4 +390,42 @@ test "the office can get past any refused mark by doing as it says" with scenari
       model.follow_advice(holder)
     }
   )
+}
+
+// Puts a file, or a folder with one, in the journal. Returns the file's path and contents.
+fn leave_stray(edit rng: random.Rng) -> (Text, Text) {
+  unit = "U{rng.below(unit_count)}"
+  names = ["#", "#json", "#.JSON", "#.json~", "#.json.bak", ".#.json", "# 사본.db", "@#/#.json"]
+  path = "lot/journal/" + names[rng.below(names.size)].replace("#", unit)
+  contents = ["", "thumbnails", "\{\"records\":[{back_up(unit)}]}"][rng.below(3)]
+  write_file(path, contents)
+  (path, contents)
+}
+
+test "it agrees whatever other programs leave in the journal, or if they drop it" with scenarios {
+  var rng = random.new(u64(each(0..3)))
+  with_model((edit model) => {
+    var strays = Map<Text, Text>()
+    for round in 0..40 {
+      if round < 15 {
+        drop_journal()
+      } else {
+        (path, contents) = leave_stray(edit rng)
+        strays[path] = contents
+      }
+
+      match rng.below(6) {
+        0 => model.post_for_everyone(edit rng)
+        1 => model.compare_mark(rng.below(unit_count), rng.below(2) == 0)
+        2 => {
+          model.today += 4
+          stdout = model.sweep()
+          expect model.run("sweep") == CommandResult { stdout }
+        }
+        else => model.compare_step(edit rng)
+      }
+    }
+
+    expect strays.all((path, contents) => read_file(path) == contents)
+  })
 }
