@@ -26,6 +26,7 @@ None.
 15. I never move to an ordinary space on a confirmation that I gave while it was accessible, even if
     the mark races with the last confirmation or is killed.
 16. If `init` succeeds, every resident's line in the roster is in the folder.
+17. A stray file in the journal, whose name is hidden or doesn't end in `.json`, changes no answer.
 
 ## Other rules
 - The terminal is trusted to name the resident who is using it.

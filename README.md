@@ -133,6 +133,11 @@ or a confirmation takes about 0.1 s, since each reads every record. If 3,000 of 
 each, a sweep that offers 1,500 rings takes about 4 s. Each ring is synced by itself, so a slow disk
 takes longer.
 
+Every command ignores, and leaves alone, any file or folder in `journal` whose name is hidden or
+doesn't end in `.json`, such as `Thumbs.db`. Anything else there is taken for an entry, and a damaged
+entry stops every command. A missing `journal` counts as empty, and the next change makes it again.
+Any other missing file is an error.
+
 Back up and restore the folder whole, while no command is running: replacing the file `locks` lets
 two commands hold one record. If one record is restored alone, it may hold a space that someone else
 has by now. Then every list, search and confirmation exits with 3 and names both units, so nobody

@@ -187,9 +187,10 @@ pub fn SharedFolder.read_entries(self) -> List<Entry> {
   }
 
   var entries = List<Entry>()
-  for name in @files.list_names("journal") {
-    // Saves that are under way have hidden names, and network disks leave such files too.
-    if name.starts_with(".") { continue }
+  names = @files.list_names("journal") catch io.Error { reason: :missing, .. } { [] }
+  for name in names {
+    // Saves that are under way have hidden names, and other programs leave files here too.
+    if name.starts_with(".") or not name.ends_with(".json") { continue }
     file = "journal/{name}"
     entry = read_json<Entry>(@files, file) catch io.Error { reason: :missing, .. } { continue }
     if entry_file(entry) != file { fail Damaged { reason: "{file} is another unit's entry" } }
@@ -280,6 +281,16 @@ pub fn LockedFolder.remove_entry(self, entry: Entry) {
   claim before io.Folder.remove(_, name, _) { name == entry_file(entry) }
 
   @shared.files.remove(entry_file(entry))
+}
+
+// A backup tool may have dropped the empty folder. This syncs its name even if it's there, since
+// another terminal may have made it and not synced that yet.
+pub fn LockedFolder.make_journal(self) {
+  claim never uses files except [io.Folder.make_folders]
+  claim if succeeds { io.Folder.make_folders returned _ }
+  claim before io.Folder.make_folders(_, name, _, durable) { name == "journal" and durable }
+
+  @shared.files.make_folders("journal")
 }
 
 pub fn LockedFolder.sync_journal(self) {

@@ -16,6 +16,7 @@ pub data InDoubt { cause: io.Error }
 pub fn commit(locked: LockedFolder, entry: Entry) {
   proved require locked.holds_all(entry.records)
   claim never uses files except [
+    LockedFolder.make_journal,
     LockedFolder.sync_journal,
     LockedFolder.save_entry,
     LockedFolder.save_record,
@@ -24,7 +25,7 @@ pub fn commit(locked: LockedFolder, entry: Entry) {
   ]
 
   claim before LockedFolder.save_entry(_, saved) {
-    saved == entry and LockedFolder.sync_journal returned _
+    saved == entry and LockedFolder.make_journal returned _ and LockedFolder.sync_journal returned _
   }
 
   // A record is only replaced while the journal has the whole change.
@@ -49,6 +50,8 @@ pub fn commit(locked: LockedFolder, entry: Entry) {
   claim if succeeds { LockedFolder.remove_entry returned _ }
 
   {
+    locked.make_journal()
+
     // A killed process may have removed an older entry and not synced that. A power cut mustn't
     // bring it back beside this one, since it would undo this change.
     locked.sync_journal()

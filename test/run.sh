@@ -39,6 +39,19 @@ END
 [ -z "$(ls -A lot/journal)" ]
 [ -z "$(find lot ! -perm -g+w)" ]
 
+# A journal that's made again takes its permissions from the umask too.
+rmdir lot/journal
+(umask 002 && "$PROGRAM" lot need 101동101호 yes)
+[ -d lot/journal ]
+[ -z "$(find lot ! -perm -g+w)" ]
+
+# Strays that can't even be read are ignored, and left there.
+mkfifo lot/journal/pipe
+ln -s nowhere lot/journal/link
+touch "lot/journal/$(printf '\273\347\272\273')"
+"$PROGRAM" lot need 101동101호 no
+[ "$(ls -A lot/journal | wc -l)" = 3 ]
+
 # A lost lock file isn't made again, since another terminal may still hold locks on the old one.
 rm lot/locks
 "$PROGRAM" lot post 101동101호 B1-01 || code=$?
