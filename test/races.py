@@ -99,6 +99,20 @@ def a_sweep_or_the_last_confirmation_wins():
         ], outcome
 
 
+def a_mark_or_the_last_confirmation_wins():
+    for attempt in range(30):
+        folder = f"mark{attempt}"
+        make_ring_but_one(folder)
+        run(folder, "mark", "S3", "yes")
+        run(folder, "need", "U2", "yes")
+        commands = [("confirm", "U4", "S2"), ("mark", "S3", "no")]
+        if attempt % 2:
+            commands.reverse()
+        processes = {words[0]: start(folder, PATIENT, *words) for words in commands}
+        outcome = (finish(processes["confirm"]), finish(processes["mark"]), spaces(folder))
+        assert outcome in [(0, 1, MOVED), (0, 0, UNMOVED)], outcome
+
+
 def marks_that_race_and_get_killed_leave_the_folder_sound():
     make_ring_but_one("marks")
 
@@ -120,7 +134,9 @@ def marks_that_race_and_get_killed_leave_the_folder_sound():
 
     with ThreadPoolExecutor(4) as pool:
         list(pool.map(office, range(1, 5)))
-    run("marks", "confirm", "U4", "S2")
+    for answer in ["U4 S2", "U2 S3", "U3 S4"]:  # The marks took the earlier confirmations away.
+        assert spaces("marks") == UNMOVED
+        run("marks", "confirm", *answer.split())
     assert spaces("marks") == MOVED
 
 
@@ -176,5 +192,6 @@ def busy_terminals_that_get_killed_keep_the_rules():
 a_held_record_stops_only_those_who_need_it()
 a_withdrawal_or_the_last_confirmation_wins()
 a_sweep_or_the_last_confirmation_wins()
+a_mark_or_the_last_confirmation_wins()
 marks_that_race_and_get_killed_leave_the_folder_sound()
 busy_terminals_that_get_killed_keep_the_rules()
