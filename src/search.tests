@@ -81,3 +81,35 @@ test "removing residents is like never having had them" (seed: u64) {
     expect pool.find_ring(each.unit) == others.find_ring(each.unit)
   }
 }
+
+// Searches breadth first, with no limit, and keeps nothing from one search to the next.
+fn plain_ring(free: [Resident], unit: Name) -> List<Name>? {
+  start = try free.find_where(each => each.unit == unit)
+  holders = Map.of_pairs(List.filled_by(free.size, at => (free[at].space.name, at)))
+  wanted = free.map(wisher => {
+    wisher.wishes
+      .filter_map(wish => holders.get(wish))
+      .filter(at => free[at] != wisher and would_take(wisher, free[at]))
+  })
+
+  path = try Graph.of_lists(wanted).shortest_path(start, at => at == start)
+  if path.size > 6 { return none }
+  path[..path.size - 1].map(at => free[at].unit)
+}
+
+test "search after search finds what a plain one would, as rings are taken out" (seed: u64) {
+  var rng = random.new(seed)
+  count = 1 + rng.below(160)
+  most = 2 + rng.below(6)
+  residents =
+    with_wishes(List.filled_by(count, _ => List.filled_by(rng.below(most), _ => rng.below(count))))
+  var pool = Pool.of(residents), free = copy residents
+  for each in residents {
+    ring = pool.find_ring(each.unit)
+    expect ring == plain_ring(free, each.unit)
+    if ring is some(members) {
+      pool.remove(members)
+      free.retain(other => not members.has(other.unit))
+    }
+  }
+}

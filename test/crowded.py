@@ -60,5 +60,26 @@ def nearer_spaces(n):
     return some_of(range(n), n)
 
 
+def six_zones(n):
+    """Each zone wants the next one's spaces, so every ring is one too long."""
+    size = UNITS // 6
+    first = (n // size + 1) % 6 * size
+    return some_of(range(first, first + size), n)
+
+
+def one_shortcut(n):
+    """Everyone could swap with U0, until the first offer leaves only the six zones."""
+    return range(1, UNITS) if n == 0 else [0] + [other for other in six_zones(n) if other != 0]
+
+
+def scattered_pairs(n):
+    """Two of every ten can swap. Their offer leaves a third with only nearer spaces to try."""
+    if n % 10 == 0:
+        return [n + 1, n + 2]
+    return [n - n % 10] + nearer_spaces(n - n % 10)
+
+
 make_folder()
-assert is_swept_in_time(nearer_spaces, offered=0)
+shapes = [(nearer_spaces, 0), (six_zones, 0), (one_shortcut, 1), (scattered_pairs, 1500)]
+failed = [shape.__name__ for shape, offered in shapes if not is_swept_in_time(shape, offered)]
+assert not failed, failed
