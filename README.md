@@ -131,7 +131,7 @@ dies halfway, the next command that needs one of those records finishes the chan
 record, and changes the holder's and complex.json. With 15,000 units, a search, a list, a mark
 or a confirmation takes about 0.1 s, since each reads every record. If 3,000 of them have 20 wishes
 each, a sweep that offers 1,500 rings takes about 4 s. Each ring is synced by itself, so a slow disk
-takes longer.
+takes longer. If all have 200 wishes, a sweep with nothing to offer takes 1 to 5 s.
 
 Every command ignores, and leaves alone, any file or folder in `journal` whose name is hidden or
 doesn't end in `.json`, such as `Thumbs.db`. Anything else there is taken for an entry, and a damaged

@@ -76,7 +76,7 @@ test "removing residents is like never having had them" (seed: u64) {
   var pool = Pool.of(residents)
   pool.remove(removed)
 
-  others = Pool.of(residents.filter(each => not removed.has(each.unit)))
+  var others = Pool.of(residents.filter(each => not removed.has(each.unit)))
   for each in residents {
     expect pool.find_ring(each.unit) == others.find_ring(each.unit)
   }

@@ -35,8 +35,10 @@ def write_wishes(wishes_of):
             "needs_accessible": False,
             "wishes": [f"S{other}" for other in wishes_of(n)],
         }
-        with open(f"lot/residents/U{n}.json", "w") as file:
+        # Some disks flush a file that's emptied and written again, so this writes over it.
+        with open(f"lot/residents/U{n}.json", "r+") as file:
             file.write(json.dumps(record))
+            file.truncate()
 
 
 def is_swept_in_time(wishes_of, offered):
