@@ -1,7 +1,9 @@
 # Notes
 
 ## Open questions
-None.
+- **Should rule 15 hold even if one record is restored alone?** A member's record from between their
+  confirmation and the mark brings that confirmation back, as it would a withdrawn wish. The mark could
+  give the offer a new id, but any member's record from before it would then make the ring disagree.
 
 ## Rules that must always hold
 1. I always have exactly one space, and nobody else has it too.
@@ -38,6 +40,8 @@ None.
   and ends no pause. Marking a space as what it already is changes nothing.
 - A confirmation that a mark takes away counts as never given, so a sweep pauses that member if the
   ring expires. That holds even if it had expired before the mark.
+- A mark that an older version made took no confirmation away, and the records don't show which it
+  would have. Those confirmations still count.
 - A confirmation is given when it's saved. So one that waited for a mark's locks comes after the mark.
 - Someone who needs an accessible space may move to another. Anyone may take one whose holder doesn't
   need it.

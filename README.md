@@ -207,6 +207,7 @@ Proved, of the locks that each command takes and the calls that it makes to the 
   what was worked out. A change only succeeds once that entry has been written out.
 - No record is written before its entry is saved, and the entry isn't removed until every one of its
   records has been saved. Each of those saves is durable, and has the JSON of that record or entry.
+- No entry is saved until the journal's folder has been durably made, or found and synced.
 - A mark starts only with every record locked. Its entry has the marked space too, and complex.json
   is durably saved with that, after the entry is saved and before it's removed.
 - A post that's saved prints an answer, even if its search fails. That answer is made from the record
@@ -221,6 +222,9 @@ Only tested:
 - That terminals never wait for each other forever, though the order of their locks is proved.
 - That `init` writes the roster's records, that each record is read from the file that it was saved
   in, and that every entry in the journal is found.
+- That every resident's line in an accepted roster is read, and that a cell with a line break is refused.
+- That stray files in the journal, or a missing journal, change no answer.
+- That a mark warns of the right member, and that the commands in its refusal record the change.
 - That each offer gets a new id, and that a member can always withdraw from a ring that disagrees
   unless `list` stops too. That this frees every member whose record names the same offer. Random
   histories restore single records.
@@ -232,7 +236,8 @@ Only tested:
 - That a sweep stops at damage before any change, reaches every ring that's due, and offers what
   each search would, in the roster's order. That `rings` shows just the rings that agree.
 - That no resident's command takes much longer than a list, even with wishes for every space, and
-  that a sweep of 15,000 units takes seconds.
+  that a sweep of 15,000 units takes seconds of processor time, even with 200 wishes each, as when all
+  want nearer spaces or six zones each want the next one's.
 - Reading the command line and the clock, and printing the answers. Random histories of commands are
   compared with a plain model.
 
@@ -246,8 +251,7 @@ Checked at run time:
 An edit or a restored file that passes those checks isn't noticed. So a restored record can bring
 back a wish that was withdrawn or a confirmation that a mark took away, or drop a need for an
 accessible space that was reported since. A ring that was called off comes back, with its
-confirmations, if all of its members' records are restored from that offer.
-Offers that an older version made have no ids, so two of those with the same members
-aren't told apart. A restored record can also bring back a pause, or undo one. If all of an older
-ring's records are restored from before it had a last day, it has none until the next sweep gives it
-a new one.
+confirmations, if all of its members' records are restored from that offer. Offers that an older
+version made have no ids, so two of those with the same members aren't told apart. A restored record
+can also bring back a pause, or undo one. If all of an older ring's records are restored from before
+it had a last day, it has none until the next sweep gives it a new one.
