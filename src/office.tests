@@ -359,8 +359,9 @@ test "whatever stops a sweep, another does the rest" with scenarios {
 
 test "two sweeps at once do the work of one" with scenarios {
   with_sweep_due(() => {
+    sweep = "sweep --wait 1m"  // The simulator's delays can make one outlast the usual wait.
     (first, second) =
-      simulate(only: [], () => tasks.all(() => swapring("sweep"), () => swapring("sweep")))
+      simulate(only: [], () => tasks.all(() => swapring(sweep), () => swapring(sweep)))
     expect first.exit_code == 0 and second.exit_code == 0 and first.stderr + second.stderr == ""
     expect ring_lines(first, second) == due_lines
     check_swept()
