@@ -1,6 +1,8 @@
 // A complex of five on a simulated machine, for the tests that run the real main.
 import io
-import server/scenarios { CommandResult, main_host, read_file, run_command, write_file }
+import server/scenarios {
+  CommandResult, check_concurrent, main_host, read_file, run_command, write_file,
+}
 import ./main as program
 
 // D and E are accessible, and 104 needs that.
@@ -29,6 +31,12 @@ pub fn swapring(command: Str) -> CommandResult { run_command("lot {command}") }
 
 pub fn run_all(commands: [Str]) {
   for command in commands { expect swapring(command).exit_code == 0 }
+}
+
+// Runs each command at every step of the other. They have to end as if one of them had gone first.
+pub fn check_take_turns(one: Str, other: Str, reads: [Text]) {
+  (first, second) = each((one, other), (other, one))
+  check_concurrent(first, second, reads, busy: ["is busy"])
 }
 
 pub fn printed(lines: Str) -> CommandResult { CommandResult { stdout: "{lines}\n" } }

@@ -5,9 +5,9 @@ import server/scenarios {
   write_file,
 }
 import ./helpers {
-  alter_record, back_up, damaged, disagreeing, first_roster, is_in_ring, old_101, old_102, printed,
-  restore, run_all, show_members, spaces, stopped, swapring, with_complex, with_disagreeing_ring,
-  with_last_to_confirm, with_ring, with_roster,
+  alter_record, back_up, check_take_turns, damaged, disagreeing, first_roster, is_in_ring, old_101,
+  old_102, printed, restore, run_all, show_members, spaces, stopped, swapring, with_complex,
+  with_disagreeing_ring, with_last_to_confirm, with_ring, with_roster,
 }
 
 test "list prints the roster that init was given" with scenarios {
@@ -335,20 +335,11 @@ test "whatever fails, the last confirmation moves everyone or nobody" with scena
   with_last_to_confirm(() => check_all_or_nothing("lot confirm 103 A", reads: show_members))
 }
 
-table RingCommand | arguments: Str {
-  confirm_last    | "lot confirm 103 A"
-  withdraw        | "lot withdraw 101"
-  withdraw_other  | "lot withdraw 102 C"
-  show            | "lot show 102"
-  list            | "lot list"
-}
-
 test "the last confirmation and any other command take turns" with scenarios {
   with_last_to_confirm(() => {
-    other = each(RingCommand.all).arguments
-    last = RingCommand.confirm_last.arguments
-    (first, second) = each((last, other), (other, last))
-    check_concurrent(first, second, reads: show_members, busy: ["is busy"])
+    last = "lot confirm 103 A"
+    other = each(last, "lot withdraw 101", "lot withdraw 102 C", "lot show 102", "lot list")
+    check_take_turns(last, other, reads: show_members)
   })
 }
 
@@ -407,9 +398,7 @@ test "a new need calls off a ring that would take the accessible space" with sce
 
 test "a new need and the last confirmation take turns" with scenarios {
   with_accessible_offer(() => {
-    (need, confirm) = ("lot need 105 yes", "lot confirm 101 E")
-    (first, second) = each((need, confirm), (confirm, need))
-    check_concurrent(first, second, reads: ["lot list"], busy: ["is busy"])
+    check_take_turns("lot need 105 yes", "lot confirm 101 E", reads: ["lot list"])
   })
 }
 
@@ -471,9 +460,7 @@ test "a space that isn't as the roster had it is reported" with scenarios {
 
 test "a ring that completes during a search isn't taken for damage" with scenarios {
   with_last_to_confirm(() => {
-    (searching, confirming) = ("lot search 105", "lot confirm 103 A")
-    (first, second) = each((searching, confirming), (confirming, searching))
-    check_concurrent(first, second, reads: ["lot list"], busy: ["is busy"])
+    check_take_turns("lot search 105", "lot confirm 103 A", reads: ["lot list"])
   })
 }
 
@@ -662,8 +649,7 @@ test "leaving a ring that disagrees and any other command take turns" with scena
   with_disagreeing_ring(() => {
     leave = "lot withdraw 102"
     other = each("lot withdraw 102", "lot withdraw 103", "lot need 101 yes", "lot list")
-    (first, second) = each((leave, other), (other, leave))
-    check_concurrent(first, second, reads: show_members, busy: ["is busy"])
+    check_take_turns(leave, other, reads: show_members)
   })
 }
 

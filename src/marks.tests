@@ -1,12 +1,10 @@
 // Marking a space as accessible or not, through the real main.
 import tasks
-import server/scenarios {
-  CommandResult, check_all_or_nothing, check_concurrent, power_loss, read_file, write_file,
-}
+import server/scenarios { CommandResult, check_all_or_nothing, power_loss, read_file, write_file }
 import ./helpers {
-  back_up, damaged, first_roster, is_in_ring, offer_warning, old_101, old_102, printed, restore,
-  run_all, spaces, stopped, swapring, with_complex, with_disagreeing_ring, with_last_to_confirm,
-  with_roster,
+  back_up, check_take_turns, damaged, first_roster, is_in_ring, offer_warning, old_101, old_102,
+  printed, restore, run_all, spaces, stopped, swapring, with_complex, with_disagreeing_ring,
+  with_last_to_confirm, with_roster,
 }
 
 fn all_files() -> List<Text?> {
@@ -212,8 +210,7 @@ test "a mark and any other command take turns" with scenarios {
       "lot list",
       "lot sweep --today 2027-03-09",
     )
-    (first, second) = each((mark, other), (other, mark))
-    check_concurrent(first, second, reads: ["lot list", "lot rings"], busy: ["is busy"])
+    check_take_turns(mark, other, reads: ["lot list", "lot rings"])
   })
 }
 
@@ -291,8 +288,7 @@ test "a command sees a half-done mark even as another finishes it" with scenario
   with_complex(() => {
     leave_half_a_mark(is_record_written: true)
     other = each("lot post 104 A", "lot search 102", "lot list")
-    (first, second) = each(("lot show 101", other), (other, "lot show 101"))
-    check_concurrent(first, second, reads: ["lot list", "lot show 104"], busy: ["is busy"])
+    check_take_turns("lot show 101", other, reads: ["lot list", "lot show 104"])
   })
 }
 
@@ -379,7 +375,6 @@ test "a mark that takes a confirmation and the last confirmation take turns" wit
   with_offer_of_access(() => {
     run_all(["confirm 104 E --today 2027-01-10"])
     (mark, confirm) = ("lot mark E no", "lot confirm 105 D --today 2027-01-10")
-    (first, second) = each((mark, confirm), (confirm, mark))
-    check_concurrent(first, second, reads: ["lot list", "lot rings"], busy: ["is busy"])
+    check_take_turns(mark, confirm, reads: ["lot list", "lot rings"])
   })
 }

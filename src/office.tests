@@ -1,12 +1,10 @@
 // The office's commands, through the real main. The simulated clock starts on 2027-03-01.
 import tasks
-import server/scenarios {
-  CommandResult, check_all_or_nothing, check_concurrent, move_clock, power_loss, write_file,
-}
+import server/scenarios { CommandResult, check_all_or_nothing, move_clock, power_loss, write_file }
 import ./helpers {
-  alter_record, back_up, old_101, old_102, printed, restore, run_all, show_members, spaces,
-  is_in_ring, disagreeing, swapring, with_complex, with_disagreeing_ring, with_last_to_confirm,
-  with_ring, with_roster, stopped,
+  alter_record, back_up, check_take_turns, disagreeing, is_in_ring, old_101, old_102, printed,
+  restore, run_all, show_members, spaces, stopped, swapring, with_complex, with_disagreeing_ring,
+  with_last_to_confirm, with_ring, with_roster,
 }
 
 const header = "ring,unit,from,to,confirmed,last_day"
@@ -46,8 +44,7 @@ test "rings prints an older version's ring with no last day" with scenarios {
 test "rings shows one moment, even as a ring ends" with scenarios {
   with_last_to_confirm(() => {
     ending = each("lot confirm 103 A", "lot withdraw 102")
-    (first, second) = each(("lot rings", ending), (ending, "lot rings"))
-    check_concurrent(first, second, reads: ["lot rings"], busy: ["is busy"])
+    check_take_turns("lot rings", ending, reads: ["lot rings"])
   })
 }
 
@@ -191,8 +188,7 @@ test "a sweep takes turns with a command on the ring's last day, or another swee
   with_last_to_confirm(() => {
     sweep = "lot sweep --today 2027-03-09"
     other = each("lot confirm 103 A --today 2027-03-08", "lot withdraw 101", "lot rings", sweep)
-    (first, second) = each((sweep, other), (other, sweep))
-    check_concurrent(first, second, reads: show_members, busy: ["is busy"])
+    check_take_turns(sweep, other, reads: show_members)
   })
 }
 
@@ -243,8 +239,7 @@ test "whatever fails, all of an older ring gets its last day or none does" with 
 test "giving a ring its last day and any other command take turns" with scenarios {
   with_older_ring(() => {
     other = each("lot confirm 102 A", "lot withdraw 101", "lot sweep --today 2027-03-02")
-    (first, second) = each(("lot sweep", other), (other, "lot sweep"))
-    check_concurrent(first, second, reads: show_members, busy: ["is busy"])
+    check_take_turns("lot sweep", other, reads: show_members)
   })
 }
 
