@@ -2,8 +2,8 @@
 // 2027-03-01 in Korea.
 import server/scenarios { move_clock, run_command }
 import ./helpers {
-  alter_record, back_up, spaces, with_last_to_confirm, disagreeing, old_101, old_102, printed,
-  restore, run_all, stopped, swapring, with_complex, with_ring,
+  alter_record, back_up, disagreeing, printed, run_all, spaces, stopped, swapring, with_complex,
+  with_last_to_confirm, with_older_ring, with_ring,
 }
 
 // The line above the members of the unit's ring.
@@ -77,9 +77,7 @@ test "a clock that has been reset needs --today" with scenarios {
 }
 
 test "an older version's ring has no last day" with scenarios {
-  with_complex(() => {
-    restore("101", old_101)
-    restore("102", old_102)
+  with_older_ring(() => {
     expect heading("102", "2999-12-31") == "In a ring of 2:"
     expect swapring("confirm 102 A --today 2999-12-31")
       == printed("102 has space A.\nMoved from B: the ring is complete.")

@@ -1,9 +1,12 @@
-// A complex of five on a simulated machine, for the tests that run the real main.
+// Helpers for the tests that run the real main on a simulated machine. Most start from the complex
+// of five in first_roster.
 import io
 import server/scenarios {
   CommandResult, check_concurrent, main_host, read_file, run_command, write_file,
 }
 import ./main as program
+
+pub const roster_header = "unit,space,accessible,needs_accessible\n"
 
 // D and E are accessible, and 104 needs that.
 pub const first_roster = """
@@ -23,6 +26,14 @@ pub fn with_roster(scene: fn()) {
 pub fn with_complex(scene: fn()) {
   with_roster(() => {
     expect swapring("init roster.csv") == printed("Made the folder for 5 residents.")
+    scene()
+  })
+}
+
+// Starts from a new folder for some other roster.
+pub fn with_complex_of(roster: Str, scene: fn()) {
+  scenarios.run(program.main, autostart: false, files: [("roster.csv", roster)], () => {
+    run_all(["init roster.csv"])
     scene()
   })
 }
@@ -91,15 +102,17 @@ pub fn back_up(unit: Str) -> Text {
   read_file("lot/residents/{unit}.json") else panic("every unit has a record")
 }
 
+pub fn all_records() -> List<Text> { ["101", "102", "103", "104", "105"].map(back_up) }
+
 pub fn restore(unit: Str, backup: Str) { write_file("lot/residents/{unit}.json", backup) }
 
 // Drops the empty folder, as a backup tool may.
 pub fn drop_journal() { main_host().run_function(() => io.remove("lot/journal")) }
 
 pub fn alter_record(unit: Str, from: Str, to: Str) {
-  saved = read_file("lot/residents/{unit}.json") else ""
+  saved = back_up(unit)
   expect saved.contains(from)
-  write_file("lot/residents/{unit}.json", saved.replace(from, to))
+  restore(unit, saved.replace(from, to))
 }
 
 // 101 has confirmed a swap with 102, as that was saved before offers had ids.
@@ -110,6 +123,15 @@ pub const old_101 =
 pub const old_102 =
   `{"unit":"102","space":{"name":"B","is_accessible":false},"needs_accessible":false,`
     + `"wishes":["A"],"ring":["102","101"],"has_confirmed":false}`
+
+// 102 and 101 are in a ring that has no id or last day, as an older version offered it.
+pub fn with_older_ring(scene: fn()) {
+  with_complex(() => {
+    restore("101", old_101)
+    restore("102", old_102)
+    scene()
+  })
+}
 
 // 102 and 103 name a ring that 103 has confirmed, but 101's record is from before its offer.
 pub fn with_disagreeing_ring(scene: fn()) {

@@ -6,8 +6,9 @@ import server/scenarios {
 }
 import ./helpers {
   alter_record, back_up, check_take_turns, damaged, disagreeing, first_roster, is_in_ring, old_101,
-  old_102, printed, restore, run_all, show_members, spaces, stopped, swapring, with_complex,
-  with_disagreeing_ring, with_last_to_confirm, with_ring, with_roster,
+  old_102, printed, restore, roster_header, run_all, show_members, spaces, stopped, swapring,
+  with_complex, with_disagreeing_ring, with_last_to_confirm, with_older_ring, with_ring,
+  with_roster,
 }
 
 test "list prints the roster that init was given" with scenarios {
@@ -18,7 +19,7 @@ test "list prints the roster that init was given" with scenarios {
 
 test "init never replaces a folder" with scenarios {
   with_complex(() => {
-    write_file("other.csv", "unit,space,accessible,needs_accessible\n101,B,no,no\n")
+    write_file("other.csv", "{roster_header}101,B,no,no\n")
     expect swapring("init other.csv") == stopped(1, "that folder exists already")
     expect swapring("list").stdout == first_roster
   })
@@ -86,10 +87,10 @@ test "whatever fails, init makes the whole folder or none" with scenarios {
 
 test "a damaged record is reported" with scenarios {
   with_complex(() => {
-    write_file("lot/residents/101.json", read_file("lot/residents/102.json") else "")
+    restore("101", back_up("102"))
     expect swapring("list")
       == stopped(3, "the folder is damaged: residents/101.json is another unit's record")
-    write_file("lot/residents/101.json", "")
+    restore("101", "")
     expect swapring("list").stderr
       .starts_with("swapring: the folder is damaged: residents/101.json")
   })
@@ -153,7 +154,7 @@ fn leave_half_a_swap() {
   first = `{"unit":"101","space":{"name":"B","is_accessible":false},"needs_accessible":false}`
   second = `{"unit":"102","space":{"name":"A","is_accessible":false},"needs_accessible":false}`
   write_file("lot/journal/101.json", "\{\"records\":[{first},{second}]}")
-  write_file("lot/residents/101.json", first)
+  restore("101", first)
 }
 
 test "the next command to need one of its records finishes a half-done change" with scenarios {
@@ -276,11 +277,11 @@ test "a search that loses a member to another ring goes on to the next ring" wit
 test "a search finds residents who were freed by a half-done change" with scenarios {
   with_ring(() => {
     run_all(["post 103 E"])
-    in_ring = read_file("lot/residents/103.json") else ""
+    in_ring = back_up("103")
     run_all(["withdraw 101"])
-    freed = ["101", "102", "103"].map(unit => read_file("lot/residents/{unit}.json") else "")
+    freed = ["101", "102", "103"].map(back_up)
     write_file("lot/journal/101.json", "\{\"records\":[{freed.join(",")}]}")
-    write_file("lot/residents/103.json", in_ring)
+    restore("103", in_ring)
 
     run_all(["post 105 C"])
     expect is_in_ring("105") and is_in_ring("103") and not is_in_ring("101")
@@ -289,9 +290,9 @@ test "a search finds residents who were freed by a half-done change" with scenar
 
 test "records that disagree about a ring are reported" with scenarios {
   with_complex(() => {
-    backup = read_file("lot/residents/102.json") else ""
+    backup = back_up("102")
     run_all(["post 102 A", "post 101 B"])
-    write_file("lot/residents/102.json", backup)
+    restore("102", backup)
     expect swapring("show 101") == disagreeing("101")
   })
 }
@@ -431,10 +432,10 @@ test "an interrupted change never comes back to undo a later one" with scenarios
 
 test "a restored record that shares a space is reported, and no ring trades it" with scenarios {
   with_complex(() => {
-    backup = read_file("lot/residents/101.json") else ""
+    backup = back_up("101")
     run_all(["post 101 B", "post 102 A", "confirm 101 B", "confirm 102 A", "post 102 C"])
-    current = read_file("lot/residents/101.json") else ""
-    write_file("lot/residents/101.json", backup)
+    current = back_up("101")
+    restore("101", backup)
 
     reported = damaged("101 and 102 both have space A")
     expect swapring("list") == reported
@@ -442,7 +443,7 @@ test "a restored record that shares a space is reported, and no ring trades it" 
     expect swapring("search 102") == reported
     expect swapring("withdraw 103 E") == printed("103 has space C.\nWishes: A\nNo ring yet.")
 
-    write_file("lot/residents/101.json", current)
+    restore("101", current)
     run_all(["search 102", "confirm 102 C", "confirm 103 A"])
     expect spaces() == "BCADE"
   })
@@ -486,7 +487,7 @@ test "an entry with the wrong name or an unknown unit is reported, and not writt
     (unit, name, problem) =
       each(("101", "102", "is another unit's entry"), ("999", "999", "has an unknown unit"))
     record = read_file("lot/residents/{unit}.json")
-    changed = (read_file("lot/residents/103.json") else "").replace("103", unit)
+    changed = back_up("103").replace("103", unit)
     write_file("lot/journal/{name}.json", "\{\"records\":[{changed}]}")
     expect swapring(each("list", "show 101")) == damaged("journal/{name}.json {problem}")
     expect read_file("lot/residents/{unit}.json") == record
@@ -506,16 +507,16 @@ test "a ring doesn't complete with a restored record's space, which is someone e
     with scenarios {
   with_complex(() => {
     run_all(["post 101 B", "post 102 A C"])
-    backup = read_file("lot/residents/101.json") else ""
+    backup = back_up("101")
     run_all(["withdraw 101", "post 101 C", "post 103 A", "confirm 101 C", "confirm 103 A"])
 
     // The same two are in a ring again, in the same order, so the backup fits it.
     run_all(["withdraw 102", "post 101 B", "post 102 A C", "confirm 102 C"])
-    current = read_file("lot/residents/101.json") else ""
-    write_file("lot/residents/101.json", backup)
+    current = back_up("101")
+    restore("101", backup)
     expect swapring("confirm 101 B") == damaged("101 and 103 both have space A")
 
-    write_file("lot/residents/101.json", current)
+    restore("101", current)
     expect spaces() == "CBADE"
     run_all(["confirm 101 B"])
     expect spaces() == "BCADE"
@@ -545,9 +546,7 @@ test "a confirmation that's restored from an earlier offer moves nobody" with sc
 }
 
 test "an offer that has no id keeps its confirmations, and completes" with scenarios {
-  with_complex(() => {
-    restore("101", old_101)
-    restore("102", old_102)
+  with_older_ring(() => {
     run_all(["post 101 C", "need 102 no"])
     expect swapring("confirm 102 A")
       == printed("102 has space A.\nMoved from B: the ring is complete.")
@@ -721,7 +720,7 @@ test "the first accepted post after a move tells of it" with scenarios {
 
 test "a post tells of a move even if its search then fails" with scenarios {
   with_untold_move(() => {
-    write_file("lot/residents/105.json", "")
+    restore("105", "")
     posted = swapring("post 101 C")
     expect posted.exit_code == 3 and posted.stdout == told_and_posted
   })

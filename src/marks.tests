@@ -2,34 +2,30 @@
 import tasks
 import server/scenarios { CommandResult, check_all_or_nothing, power_loss, read_file, write_file }
 import ./helpers {
-  back_up, check_take_turns, damaged, first_roster, is_in_ring, offer_warning, old_101, old_102,
-  printed, restore, run_all, spaces, stopped, swapring, with_complex, with_disagreeing_ring,
-  with_last_to_confirm, with_roster,
+  all_records, alter_record, back_up, check_take_turns, damaged, first_roster, is_in_ring,
+  offer_warning, old_101, old_102, printed, restore, roster_header, run_all, spaces, stopped,
+  swapring, with_complex, with_complex_of, with_disagreeing_ring, with_last_to_confirm,
 }
 
-fn all_files() -> List<Text?> {
-  records = ["101", "102", "103", "104", "105"].map(unit => "residents/{unit}")
-  (records + ["complex"]).map(name => read_file("lot/{name}.json"))
-}
+fn all_files() -> (List<Text>, Text?) { (all_records(), read_file("lot/complex.json")) }
 
-// The ticket's folder, as the previous version wrote it. 101 has confirmed a swap with 102.
-fn with_tickets_folder(scene: fn()) {
-  with_roster(() => {
-    rows = "101,A,no,no\n102,B,no,no\n103,C,yes,yes\n104,D,no,no\n105,E,yes,no\n"
-    write_file("roster.csv", "unit,space,accessible,needs_accessible\n{rows}")
-    run_all(["init roster.csv"])
+// C and E are accessible, and 103 needs that. 101 has confirmed a swap with 102, whose last day is
+// 2027-01-15, and 104 wishes for C.
+fn with_swap_under_way(scene: fn()) {
+  rows = "101,A,no,no\n102,B,no,no\n103,C,yes,yes\n104,D,no,no\n105,E,yes,no\n"
+  with_complex_of("{roster_header}{rows}", () => {
     offer = `,"offer_id":"861a5d5e-236e-40d4-9b48-2c6b6541c43a","last_day":"2027-01-15"}`
     restore("101", old_101.trim_suffix("}") + offer)
     restore("102", old_102.trim_suffix("}") + offer)
-    restore("104", back_up("104").replace(`"wishes":[]`, `"wishes":["C"]`))
+    alter_record("104", `"wishes":[]`, `"wishes":["C"]`)
     scene()
   })
 }
 
 fn on_the_10th(command: Str) -> CommandResult { swapring("{command} --today 2027-01-10") }
 
-test "marks change what's posted, shown and listed, as in the ticket" with scenarios {
-  with_tickets_folder(() => {
+test "marks change what's posted, shown and listed" with scenarios {
+  with_swap_under_way(() => {
     expect on_the_10th("mark D yes") == printed("D is accessible. 104 has it.")
     expect on_the_10th("post 103 D") == printed("""
       Posted.
@@ -121,7 +117,7 @@ test "a mark doesn't leave its holder without the accessible space that they nee
 }
 
 test "a refused mark says how to record the change, or undo a mistaken one" with scenarios {
-  with_tickets_folder(() => {
+  with_swap_under_way(() => {
     run_all(["need 104 yes", "mark D yes"])
     (unit, space) = each(("103", "C"), ("104", "D"))
     expect swapring("mark {space} no") == refused_mark(unit, space)
@@ -305,7 +301,7 @@ test "an entry whose mark isn't in its records is reported, and not written" wit
 
 // 104 needs an accessible space and has none. A ring offers them 105's E, until 2027-01-17.
 fn with_offer_of_access(scene: fn()) {
-  with_tickets_folder(() => {
+  with_swap_under_way(() => {
     run_all(["withdraw 101", "need 104 yes", "post 104 E", "post 105 D --today 2027-01-10"])
     scene()
   })

@@ -3,8 +3,7 @@
 import random
 import time
 import server/scenarios { CommandResult, read_file, run_command, write_file }
-import ./helpers { back_up, drop_journal, offer_warning }
-import ./main as swapring
+import ./helpers { back_up, drop_journal, offer_warning, with_complex_of }
 
 const unit_count = 6
 
@@ -267,6 +266,29 @@ fn Model.compare_step(edit self, edit rng: random.Rng) {
   expect @run("list") == CommandResult { stdout: @roster() }
 }
 
+// Has the office sweep both the model and the program. Returns what they printed.
+fn Model.compare_sweep(edit self) -> Text {
+  stdout = @sweep()
+  expect @run("sweep") == CommandResult { stdout }
+  stdout
+}
+
+// Has the office mark one space in both the model and the program.
+fn Model.compare_mark(edit self, space: Int, is_accessible: Bool) {
+  ring_count = @rings.size
+  let_down = @let_down_by(space, is_accessible)
+  line = @mark(space, is_accessible)
+  outcome = @run("mark S{space} {yes_no(is_accessible)}")
+  expect outcome.exit_code == if line is none { 1 } else { 0 }
+  expect outcome.stdout == (line else "")
+  expect outcome.stderr.contains("is called off") == (@rings.size < ring_count)
+  if line is not none and @rings.size == ring_count {
+    expect outcome.stderr == (let_down.map(who => offer_warning("U{who}", "S{space}")) else "")
+  }
+
+  expect @run("rings") == CommandResult { stdout: @rings_table() }
+}
+
 fn Model.post_for_everyone(edit self, edit rng: random.Rng) {
   for who in 0..unit_count {
     space = rng.below(unit_count)
@@ -276,11 +298,8 @@ fn Model.post_for_everyone(edit self, edit rng: random.Rng) {
 
 fn with_model(scene: fn(edit Model)) {
   var model = Model { people: List.filled_by(unit_count, space => Person { space }) }
-  first_roster = model.roster()
-  scenarios.run(swapring.main, autostart: false, files: [("roster.csv", first_roster)], () => {
-    expect run_command("lot init roster.csv").exit_code == 0
-    scene(edit model)
-  })
+  roster = model.roster()
+  with_complex_of(roster, () => scene(edit model))
 }
 
 test "the program agrees with the model" with scenarios {
@@ -312,30 +331,12 @@ test "it agrees when the office sweeps, and terminals' dates differ" with scenar
       }
 
       expect model.run("rings") == CommandResult { stdout: model.rings_table() }
-      stdout = model.sweep()
-      expect model.run("sweep") == CommandResult { stdout }
-      swept.add(stdout)
+      swept.add(model.compare_sweep())
     }
 
     // Otherwise this history would show little.
     expect swept.contains("Expired") and swept.contains("Offered")
   })
-}
-
-// Has the office mark one space in both the model and the program.
-fn Model.compare_mark(edit self, space: Int, is_accessible: Bool) {
-  ring_count = @rings.size
-  let_down = @let_down_by(space, is_accessible)
-  line = @mark(space, is_accessible)
-  outcome = @run("mark S{space} {yes_no(is_accessible)}")
-  expect outcome.exit_code == if line is none { 1 } else { 0 }
-  expect outcome.stdout == (line else "")
-  expect outcome.stderr.contains("is called off") == (@rings.size < ring_count)
-  if line is not none and @rings.size == ring_count {
-    expect outcome.stderr == (let_down.map(who => offer_warning("U{who}", "S{space}")) else "")
-  }
-
-  expect @run("rings") == CommandResult { stdout: @rings_table() }
 }
 
 test "it agrees when the office marks spaces" with scenarios {
@@ -352,8 +353,7 @@ test "it agrees when the office marks spaces" with scenarios {
       }
 
       model.today += 3
-      stdout = model.sweep()
-      expect model.run("sweep") == CommandResult { stdout }
+      _ = model.compare_sweep()
     }
 
     // Otherwise this history would show little.
@@ -419,8 +419,7 @@ test "it agrees whatever other programs leave in the journal, or if they drop it
         1 => model.compare_mark(rng.below(unit_count), rng.below(2) == 0)
         2 => {
           model.today += 4
-          stdout = model.sweep()
-          expect model.run("sweep") == CommandResult { stdout }
+          _ = model.compare_sweep()
         }
         else => model.compare_step(edit rng)
       }

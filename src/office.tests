@@ -2,14 +2,12 @@
 import tasks
 import server/scenarios { CommandResult, check_all_or_nothing, move_clock, power_loss, write_file }
 import ./helpers {
-  alter_record, back_up, check_take_turns, disagreeing, is_in_ring, old_101, old_102, printed,
-  restore, run_all, show_members, spaces, stopped, swapring, with_complex, with_disagreeing_ring,
-  with_last_to_confirm, with_ring, with_roster,
+  all_records, alter_record, back_up, check_take_turns, disagreeing, is_in_ring, old_101, old_102,
+  printed, restore, roster_header, run_all, show_members, spaces, stopped, swapring, with_complex,
+  with_complex_of, with_disagreeing_ring, with_last_to_confirm, with_older_ring, with_ring,
 }
 
 const header = "ring,unit,from,to,confirmed,last_day"
-
-fn all_records() -> List<Text> { ["101", "102", "103", "104", "105"].map(back_up) }
 
 // The older ring has the roster's first unit, but its first member comes later than the other's.
 fn with_two_rings(scene: fn()) {
@@ -33,12 +31,13 @@ test "rings are numbered in the roster's order of their first members" with scen
 }
 
 test "rings prints an older version's ring with no last day" with scenarios {
-  with_complex(() => {
-    expect swapring("rings") == printed(header)
-    restore("101", old_101)
-    restore("102", old_102)
+  with_older_ring(() => {
     expect swapring("rings") == printed("{header}\n1,102,B,A,no,\n1,101,A,B,yes,")
   })
+}
+
+test "rings prints just its header if there are none" with scenarios {
+  with_complex(() => { expect swapring("rings") == printed(header) })
 }
 
 test "rings shows one moment, even as a ring ends" with scenarios {
@@ -211,14 +210,6 @@ test "whatever fails as a sweep races the last confirmation, neither is misled" 
   })
 }
 
-fn with_older_ring(scene: fn()) {
-  with_complex(() => {
-    restore("101", old_101)
-    restore("102", old_102)
-    scene()
-  })
-}
-
 test "a sweep gives an older ring its last day once, and keeps its confirmations" with scenarios {
   with_older_ring(() => {
     for today in ["2027-01-08", "2027-01-15", "2027-01-01"] {
@@ -243,12 +234,11 @@ test "giving a ring its last day and any other command take turns" with scenario
   })
 }
 
-// The ticket's folder has an older version's ring, and three residents who could share another.
+// Of six units, 102 and 101 are in an older version's ring. 103 could swap with 101, and the last
+// three could share a ring, but nobody has searched.
 fn with_six(scene: fn()) {
-  with_roster(() => {
-    rows = ["101,A", "102,B", "103,C", "104,D", "105,E", "106,F"].map(row => "{row},no,no\n")
-    write_file("roster.csv", "unit,space,accessible,needs_accessible\n{rows.join("")}")
-    run_all(["init roster.csv"])
+  rows = ["101,A", "102,B", "103,C", "104,D", "105,E", "106,F"].map(row => "{row},no,no\n")
+  with_complex_of("{roster_header}{rows.join("")}", () => {
     restore("101", old_101.replace(`["B"]`, `["B","C"]`))
     restore("102", old_102)
     for (unit, wish) in [("103", "A"), ("104", "E"), ("105", "F"), ("106", "D")] {
@@ -259,7 +249,7 @@ fn with_six(scene: fn()) {
   })
 }
 
-test "sweeps offer, expire and offer again, as in the ticket" with scenarios {
+test "sweeps offer, expire and offer again" with scenarios {
   with_six(() => {
     expect swapring("sweep --today 2027-01-08")
       == printed("Offered: 104 105 106, until 2027-01-15.\nSwept: 0 expired, 1 offered.")

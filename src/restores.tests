@@ -2,12 +2,12 @@
 // The test numbers the offers itself, so it doesn't rely on how the program tells them apart.
 import json
 import random
-import server/scenarios { CommandResult, read_file, run_command, write_file }
-import ./main as swapring
+import server/scenarios { CommandResult }
+import ./helpers { back_up, restore, roster_header, swapring, with_complex_of }
 import ./resident { Resident }
 
 // Each unit is named after its position.
-const roster = "unit,space,accessible,needs_accessible\n0,A,no,no\n1,B,no,no\n2,C,no,no\n"
+const roster = roster_header + "0,A,no,no\n1,B,no,no\n2,C,no,no\n"
 const unit_count = 3
 
 // A record's file at one moment, and the number of the step that offered the ring that it names.
@@ -16,7 +16,7 @@ data Version { text: Text, record: Resident, offer: Int? }
 data History { now: List<Version>, backups: List<Version>, last_sound: List<Version> }
 
 fn read_version(unit: Int, offer: Int) -> Version {
-  text = read_file("lot/residents/{unit}.json") else panic("every unit has a record")
+  text = back_up("{unit}")
   record = json.try_decode<Resident>(text) else panic("the program wrote it")
   Version { text, record, offer: if record.ring.is_empty() { none } else { offer } }
 }
@@ -34,7 +34,7 @@ fn disagrees(versions: [Version], unit: Int) -> Bool {
 }
 
 fn History.restore(edit self, backup: Version) {
-  write_file("lot/residents/{backup.record.unit}.json", backup.text)
+  restore(backup.record.unit, backup.text)
   @now[backup.record.unit.to_int() else panic("it's a position")] = backup
 }
 
@@ -63,7 +63,7 @@ fn History.draw_command(self, unit: Int, edit rng: random.Rng) -> Text {
 }
 
 fn History.run(edit self, command: Str, step: Int) -> CommandResult {
-  outcome = run_command("lot {command}")
+  outcome = swapring(command)
   for unit in 0..unit_count {
     version = read_version(unit, @now[unit].offer else step)
     if version != @now[unit] { @backups.push(version) }
@@ -117,7 +117,7 @@ fn check_withdrawal(was: [Version], now: [Version], actor: Int, outcome: Command
 
 // A list warns of just those whose ring disagrees.
 fn check_list(versions: [Version]) {
-  listed = run_command("lot list")
+  listed = swapring("list")
   expect listed.exit_code == if is_listable(versions) { 0 } else { 3 }
   if listed.exit_code == 0 {
     held = List.filled_by(unit_count, unit => unit).filter(unit => disagrees(versions, unit))
@@ -129,8 +129,7 @@ fn check_list(versions: [Version]) {
 
 test "the rules hold whichever records are restored" with scenarios {
   var rng = random.new(u64(each(0..12)))
-  scenarios.run(swapring.main, autostart: false, files: [("roster.csv", roster)], () => {
-    expect run_command("lot init roster.csv").exit_code == 0
+  with_complex_of(roster, () => {
     first = List.filled_by(unit_count, unit => read_version(unit, 0))
     var history = History { now: first, backups: first, last_sound: first }
     for step in 0..400 {
