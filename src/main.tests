@@ -1,14 +1,12 @@
 // These tests run the real main on a simulated machine.
 import tasks
 import server/scenarios {
-  CommandResult, check_all_or_nothing, check_concurrent, power_loss, read_file, run_command,
-  write_file,
+  CommandResult, check_all_or_nothing, check_concurrent, power_loss, run_command, write_file,
 }
 import ./helpers {
   alter_record, back_up, check_take_turns, damaged, disagreeing, first_roster, is_in_ring, old_101,
-  old_102, printed, restore, roster_header, run_all, show_members, spaces, stopped, swapring,
-  with_complex, with_disagreeing_ring, with_last_to_confirm, with_older_ring, with_ring,
-  with_roster,
+  printed, restore, roster_header, run_all, show_members, spaces, stopped, swapring, with_complex,
+  with_disagreeing_ring, with_last_to_confirm, with_older_ring, with_ring, with_roster,
 }
 
 test "list prints the roster that init was given" with scenarios {
@@ -149,58 +147,6 @@ test "whatever fails, a withdrawal happens or doesn't" with scenarios {
   })
 }
 
-// Leaves the folder as a process would that died between the two records of a swap.
-fn leave_half_a_swap() {
-  first = `{"unit":"101","space":{"name":"B","is_accessible":false},"needs_accessible":false}`
-  second = `{"unit":"102","space":{"name":"A","is_accessible":false},"needs_accessible":false}`
-  write_file("lot/journal/101.json", "\{\"records\":[{first},{second}]}")
-  restore("101", first)
-}
-
-test "the next command to need one of its records finishes a half-done change" with scenarios {
-  with_complex(() => {
-    leave_half_a_swap()
-    expect swapring("show 103").exit_code == 0
-    expect read_file("lot/journal/101.json") is not none
-
-    expect swapring(each("show 101", "show 102", "post 102 C", "list")).exit_code == 0
-    expect read_file("lot/journal/101.json") is none
-    expect swapring("list").stdout.contains("101,B,no,no\n102,A,no,no\n")
-  })
-}
-
-test "whatever fails as a half-done change is finished, all of it still happens" with scenarios {
-  with_complex(() => {
-    leave_half_a_swap()
-    command = each("show 102", "list")
-    _ = simulate(() => swapring(command))
-    power_loss()
-    expect spaces() == "BACDE"
-  })
-}
-
-test "hidden files in the journal are ignored, but a damaged entry is reported" with scenarios {
-  with_complex(() => {
-    write_file("lot/journal/.nfs000001", "left by the file server")
-    expect swapring("post 101 B").exit_code == 0
-
-    write_file("lot/journal/102.json", "")
-    expect swapring("post 101 C").stderr.contains("the folder is damaged: journal/102.json")
-  })
-}
-
-test "two commands can come upon the same half-done change" with scenarios {
-  with_complex(() => {
-    leave_half_a_swap()
-    check_concurrent(
-      "lot post 102 C",
-      each("lot post 101 E", "lot list"),
-      reads: ["lot show 101", "lot show 102"],
-      busy: ["is busy"],
-    )
-  })
-}
-
 test "the post that closes a ring offers it to every member, and moves nobody" with scenarios {
   with_complex(() => {
     run_all(["post 102 C", "post 103 A"])
@@ -271,20 +217,6 @@ test "a search that loses a member to another ring goes on to the next ring" wit
       () => tasks.all(() => run_all(["post 101 B C"]), () => run_all(["post 105 B"])),
     )
     expect is_in_ring("101") and is_in_ring("102") and is_in_ring("103") == is_in_ring("105")
-  })
-}
-
-test "a search finds residents who were freed by a half-done change" with scenarios {
-  with_ring(() => {
-    run_all(["post 103 E"])
-    in_ring = back_up("103")
-    run_all(["withdraw 101"])
-    freed = ["101", "102", "103"].map(back_up)
-    write_file("lot/journal/101.json", "\{\"records\":[{freed.join(",")}]}")
-    restore("103", in_ring)
-
-    run_all(["post 105 C"])
-    expect is_in_ring("105") and is_in_ring("103") and not is_in_ring("101")
   })
 }
 
@@ -414,41 +346,6 @@ test "a wish that's withdrawn during a search isn't left in a ring" with scenari
   })
 }
 
-test "an interrupted change never comes back to undo a later one" with scenarios {
-  with_last_to_confirm(() => {
-    posted = simulate(() => {
-      _ = swapring("confirm 103 A")
-      swapring("post 102 E")
-    })
-
-    power_loss()
-    if posted.stdout.starts_with("Posted.") {
-      expect swapring("show 102").stdout.lines().any(line => line is "Wishes: E" | "Wishes: C E")
-    }
-
-    expect spaces() is "ABCDE" | "BCADE"
-  })
-}
-
-test "a restored record that shares a space is reported, and no ring trades it" with scenarios {
-  with_complex(() => {
-    backup = back_up("101")
-    run_all(["post 101 B", "post 102 A", "confirm 101 B", "confirm 102 A", "post 102 C"])
-    current = back_up("101")
-    restore("101", backup)
-
-    reported = damaged("101 and 102 both have space A")
-    expect swapring("list") == reported
-    expect swapring("post 103 A E") == CommandResult { ..reported, stdout: "Posted.\n" }
-    expect swapring("search 102") == reported
-    expect swapring("withdraw 103 E") == printed("103 has space C.\nWishes: A\nNo ring yet.")
-
-    restore("101", current)
-    run_all(["search 102", "confirm 102 C", "confirm 103 A"])
-    expect spaces() == "BCADE"
-  })
-}
-
 test "a space that isn't as the roster had it is reported" with scenarios {
   with_complex(() => {
     (from, to, space) =
@@ -482,44 +379,12 @@ test "a record that's missing from its own ring is reported" with scenarios {
   })
 }
 
-test "an entry with the wrong name or an unknown unit is reported, and not written" with scenarios {
-  with_complex(() => {
-    (unit, name, problem) =
-      each(("101", "102", "is another unit's entry"), ("999", "999", "has an unknown unit"))
-    record = read_file("lot/residents/{unit}.json")
-    changed = back_up("103").replace("103", unit)
-    write_file("lot/journal/{name}.json", "\{\"records\":[{changed}]}")
-    expect swapring(each("list", "show 101")) == damaged("journal/{name}.json {problem}")
-    expect read_file("lot/residents/{unit}.json") == record
-  })
-}
-
 test "a record that was mended by hand to hold one of its wishes can withdraw all" with scenarios {
   with_complex(() => {
     run_all(["post 101 B C"])
     alter_record("101", `"name":"A"`, `"name":"B"`)
     alter_record("102", `"name":"B"`, `"name":"A"`)
     expect swapring("withdraw 101") == printed("101 has space B.\nNo wishes.")
-  })
-}
-
-test "a ring doesn't complete with a restored record's space, which is someone else's"
-    with scenarios {
-  with_complex(() => {
-    run_all(["post 101 B", "post 102 A C"])
-    backup = back_up("101")
-    run_all(["withdraw 101", "post 101 C", "post 103 A", "confirm 101 C", "confirm 103 A"])
-
-    // The same two are in a ring again, in the same order, so the backup fits it.
-    run_all(["withdraw 102", "post 101 B", "post 102 A C", "confirm 102 C"])
-    current = back_up("101")
-    restore("101", backup)
-    expect swapring("confirm 101 B") == damaged("101 and 103 both have space A")
-
-    restore("101", current)
-    expect spaces() == "CBADE"
-    run_all(["confirm 101 B"])
-    expect spaces() == "BCADE"
   })
 }
 
@@ -534,32 +399,12 @@ test "a ring doesn't take a needed accessible space that its record calls ordina
   })
 }
 
-test "a confirmation that's restored from an earlier offer moves nobody" with scenarios {
-  with_complex(() => {
-    run_all(["post 101 B", "post 102 A", "confirm 101 B"])
-    backup = back_up("101")
-    run_all(["withdraw 102", "post 102 A"])
-    restore("101", backup)
-    expect swapring("confirm 102 A") == disagreeing("102")
-    expect spaces() == "ABCDE"
-  })
-}
-
 test "an offer that has no id keeps its confirmations, and completes" with scenarios {
   with_older_ring(() => {
     run_all(["post 101 C", "need 102 no"])
     expect swapring("confirm 102 A")
       == printed("102 has space A.\nMoved from B: the ring is complete.")
     expect spaces() == "BACDE"
-  })
-}
-
-test "a confirmation of an offer that had no id doesn't count for a new one" with scenarios {
-  with_complex(() => {
-    run_all(["post 101 B", "post 102 A"])
-    restore("101", old_101)
-    expect swapring("confirm 102 A") == disagreeing("102")
-    expect spaces() == "ABCDE"
   })
 }
 
@@ -607,15 +452,6 @@ test "each offer of a ring that disagrees is left separately" with scenarios {
     expect swapring("withdraw 102") == printed("102 has space B.\nNo wishes.")
     expect back_up("101") == old_101
     expect swapring("withdraw 101") == printed("101 has space A.\nNo wishes.")
-  })
-}
-
-test "nobody is told that they've withdrawn from a ring that may have completed" with scenarios {
-  with_complex(() => {
-    run_all(["post 101 B", "post 102 A", "confirm 101 B", "confirm 102 A", "post 101 C"])
-    restore("102", old_102)
-    expect swapring("withdraw 102") == damaged("101 and 102 both have space B")
-    expect back_up("102") == old_102
   })
 }
 

@@ -1,10 +1,83 @@
-// Runs random histories through the real main, in which single records are restored from backups.
-// The test numbers the offers itself, so it doesn't rely on how the program tells them apart.
+// Single records that are restored from backups, through the real main.
 import json
 import random
 import server/scenarios { CommandResult }
-import ./helpers { back_up, restore, roster_header, swapring, with_complex_of }
+import ./helpers {
+  back_up, damaged, disagreeing, old_101, old_102, printed, restore, roster_header, run_all, spaces,
+  swapring, with_complex, with_complex_of,
+}
 import ./resident { Resident }
+
+test "a restored record that shares a space is reported, and no ring trades it" with scenarios {
+  with_complex(() => {
+    backup = back_up("101")
+    run_all(["post 101 B", "post 102 A", "confirm 101 B", "confirm 102 A", "post 102 C"])
+    current = back_up("101")
+    restore("101", backup)
+
+    reported = damaged("101 and 102 both have space A")
+    expect swapring("list") == reported
+    expect swapring("post 103 A E") == CommandResult { ..reported, stdout: "Posted.\n" }
+    expect swapring("search 102") == reported
+    expect swapring("withdraw 103 E") == printed("103 has space C.\nWishes: A\nNo ring yet.")
+
+    restore("101", current)
+    run_all(["search 102", "confirm 102 C", "confirm 103 A"])
+    expect spaces() == "BCADE"
+  })
+}
+
+test "a ring doesn't complete with a restored record's space, which is someone else's"
+    with scenarios {
+  with_complex(() => {
+    run_all(["post 101 B", "post 102 A C"])
+    backup = back_up("101")
+    run_all(["withdraw 101", "post 101 C", "post 103 A", "confirm 101 C", "confirm 103 A"])
+
+    // The same two are in a ring again, in the same order, so the backup fits it.
+    run_all(["withdraw 102", "post 101 B", "post 102 A C", "confirm 102 C"])
+    current = back_up("101")
+    restore("101", backup)
+    expect swapring("confirm 101 B") == damaged("101 and 103 both have space A")
+
+    restore("101", current)
+    expect spaces() == "CBADE"
+    run_all(["confirm 101 B"])
+    expect spaces() == "BCADE"
+  })
+}
+
+test "a confirmation that's restored from an earlier offer moves nobody" with scenarios {
+  with_complex(() => {
+    run_all(["post 101 B", "post 102 A", "confirm 101 B"])
+    backup = back_up("101")
+    run_all(["withdraw 102", "post 102 A"])
+    restore("101", backup)
+    expect swapring("confirm 102 A") == disagreeing("102")
+    expect spaces() == "ABCDE"
+  })
+}
+
+test "a confirmation of an offer that had no id doesn't count for a new one" with scenarios {
+  with_complex(() => {
+    run_all(["post 101 B", "post 102 A"])
+    restore("101", old_101)
+    expect swapring("confirm 102 A") == disagreeing("102")
+    expect spaces() == "ABCDE"
+  })
+}
+
+test "nobody is told that they've withdrawn from a ring that may have completed" with scenarios {
+  with_complex(() => {
+    run_all(["post 101 B", "post 102 A", "confirm 101 B", "confirm 102 A", "post 101 C"])
+    restore("102", old_102)
+    expect swapring("withdraw 102") == damaged("101 and 102 both have space B")
+    expect back_up("102") == old_102
+  })
+}
+
+// The rest of this file runs random histories. It numbers the offers itself, so it doesn't rely on
+// how the program tells them apart.
 
 // Each unit is named after its position.
 const roster = roster_header + "0,A,no,no\n1,B,no,no\n2,C,no,no\n"
