@@ -96,6 +96,14 @@ pub fn with_last_to_confirm(scene: fn()) {
   })
 }
 
+// 105 has agreed to give up an accessible space for 101's.
+pub fn with_accessible_offer(scene: fn()) {
+  with_complex(() => {
+    run_all(["post 105 A", "post 101 E", "confirm 105 A"])
+    scene()
+  })
+}
+
 pub const show_members: List<Text> = ["lot show 103", "lot show 102", "lot show 101"]
 
 pub fn back_up(unit: Str) -> Text {

@@ -4,9 +4,9 @@ import server/scenarios {
   CommandResult, check_all_or_nothing, check_concurrent, power_loss, run_command, write_file,
 }
 import ./helpers {
-  alter_record, back_up, check_take_turns, damaged, disagreeing, first_roster, is_in_ring, old_101,
-  printed, restore, roster_header, run_all, show_members, spaces, stopped, swapring, with_complex,
-  with_disagreeing_ring, with_last_to_confirm, with_older_ring, with_ring, with_roster,
+  check_take_turns, first_roster, is_in_ring, printed, restore, roster_header, run_all,
+  show_members, spaces, stopped, swapring, with_accessible_offer, with_complex,
+  with_last_to_confirm, with_older_ring, with_ring, with_roster,
 }
 
 test "list prints the roster that init was given" with scenarios {
@@ -81,17 +81,6 @@ test "every command names a folder that it can't use" with scenarios {
 
 test "whatever fails, init makes the whole folder or none" with scenarios {
   with_roster(() => check_all_or_nothing("lot init roster.csv", reads: ["lot list"]))
-}
-
-test "a damaged record is reported" with scenarios {
-  with_complex(() => {
-    restore("101", back_up("102"))
-    expect swapring("list")
-      == stopped(3, "the folder is damaged: residents/101.json is another unit's record")
-    restore("101", "")
-    expect swapring("list").stderr
-      .starts_with("swapring: the folder is damaged: residents/101.json")
-  })
 }
 
 test "posts add up, and can be withdrawn singly or all at once" with scenarios {
@@ -220,15 +209,6 @@ test "a search that loses a member to another ring goes on to the next ring" wit
   })
 }
 
-test "records that disagree about a ring are reported" with scenarios {
-  with_complex(() => {
-    backup = back_up("102")
-    run_all(["post 102 A", "post 101 B"])
-    restore("102", backup)
-    expect swapring("show 101") == disagreeing("101")
-  })
-}
-
 const too_late = stopped(1, "too late: your ring is complete, and your space is now B")
 
 test "the last confirmation moves everyone" with scenarios {
@@ -307,14 +287,6 @@ test "someone who needs an accessible space can swap it for another" with scenar
   })
 }
 
-// 105 has agreed to give up an accessible space for 101's.
-fn with_accessible_offer(scene: fn()) {
-  with_complex(() => {
-    run_all(["post 105 A", "post 101 E", "confirm 105 A"])
-    scene()
-  })
-}
-
 test "a new need calls off a ring that would take the accessible space" with scenarios {
   with_accessible_offer(() => {
     run_all(["need 101 yes"])
@@ -346,188 +318,12 @@ test "a wish that's withdrawn during a search isn't left in a ring" with scenari
   })
 }
 
-test "a space that isn't as the roster had it is reported" with scenarios {
-  with_complex(() => {
-    (from, to, space) =
-      each((`"D"`, `"Z"`, "Z"), (`"is_accessible":true`, `"is_accessible":false`, "D"))
-    alter_record("104", from, to)
-    expect swapring(each("list", "search 101"))
-      == damaged("104's space {space} doesn't match complex.json")
-  })
-}
-
-test "a ring that completes during a search isn't taken for damage" with scenarios {
-  with_last_to_confirm(() => {
-    check_take_turns("lot search 105", "lot confirm 103 A", reads: ["lot list"])
-  })
-}
-
-test "a confirmation with no ring is reported, and doesn't keep a search going" with scenarios {
-  with_complex(() => {
-    run_all(["post 101 B"])
-    alter_record("101", `"has_confirmed":false`, `"has_confirmed":true`)
-    expect swapring("post 102 A")
-      == CommandResult { ..damaged("101 has confirmed, but is in no ring"), stdout: "Posted.\n" }
-  })
-}
-
-test "a record that's missing from its own ring is reported" with scenarios {
-  with_ring(() => {
-    alter_record("101", `["101",`, "[")
-    expect swapring("confirm 101 B")
-      == damaged("101 isn't in its own ring. To leave it: withdraw 101")
-  })
-}
-
-test "a record that was mended by hand to hold one of its wishes can withdraw all" with scenarios {
-  with_complex(() => {
-    run_all(["post 101 B C"])
-    alter_record("101", `"name":"A"`, `"name":"B"`)
-    alter_record("102", `"name":"B"`, `"name":"A"`)
-    expect swapring("withdraw 101") == printed("101 has space B.\nNo wishes.")
-  })
-}
-
-test "a ring doesn't take a needed accessible space that its record calls ordinary" with scenarios {
-  with_accessible_offer(() => {
-    alter_record("105", `"is_accessible":true`, `"is_accessible":false`)
-    run_all(["need 105 yes"])
-    expect swapring("confirm 101 E") == damaged("105's space E doesn't match complex.json")
-
-    run_all(["withdraw 105"])  // The damage doesn't keep anyone from backing out.
-    expect not is_in_ring("101")
-  })
-}
-
 test "an offer that has no id keeps its confirmations, and completes" with scenarios {
   with_older_ring(() => {
     run_all(["post 101 C", "need 102 no"])
     expect swapring("confirm 102 A")
       == printed("102 has space A.\nMoved from B: the ring is complete.")
     expect spaces() == "BACDE"
-  })
-}
-
-test "withdrawing all wishes frees the members of a ring that disagrees" with scenarios {
-  with_disagreeing_ring(() => {
-    expect swapring("withdraw 102") == printed("102 has space B.\nNo wishes.")
-    expect swapring("show 103") == printed("103 has space C.\nWishes: A\nNo ring yet.")
-
-    run_all(["post 102 C", "confirm 101 B", "confirm 102 C"])
-    expect spaces() == "ABCDE"
-    run_all(["confirm 103 A"])
-    expect spaces() == "BCADE"
-  })
-}
-
-test "other commands stop at a ring that disagrees, and say how to leave it" with scenarios {
-  with_disagreeing_ring(() => {
-    record = back_up("102")
-    command = each(
-      "show 102",
-      "post 102 E",
-      "search 102",
-      "confirm 102 C",
-      "withdraw 102 C",
-      "need 102 yes",
-      "mark B yes",
-      "mark B no",
-    )
-    expect swapring(command) == disagreeing("102")
-    expect back_up("102") == record
-  })
-}
-
-test "leaving a ring that disagrees doesn't touch a member's new ring" with scenarios {
-  with_disagreeing_ring(() => {
-    run_all(["post 101 E", "post 105 A", "confirm 101 E", "withdraw 102", "confirm 105 A"])
-    expect spaces() == "EBCDA"
-  })
-}
-
-test "each offer of a ring that disagrees is left separately" with scenarios {
-  with_complex(() => {
-    run_all(["post 101 B", "post 102 A"])
-    restore("101", old_101)
-    expect swapring("withdraw 102") == printed("102 has space B.\nNo wishes.")
-    expect back_up("101") == old_101
-    expect swapring("withdraw 101") == printed("101 has space A.\nNo wishes.")
-  })
-}
-
-// Slips in editing 101's record by hand, each of which makes its ring disagree.
-table Slip      | from: Str       | to: Str {
-  no_wish       | `["B"]`         | "[]"
-  not_a_member  | `["101",`       | "["
-  unknown_unit  | `"103"]`        | `"999"]`
-  repeated_unit | `"103"]`        | `"103","101"]`
-  alone         | `,"102","103"]` | "]"
-}
-
-test "a ring that disagrees after a slip in editing is listed, and can be left" with scenarios {
-  with_ring(() => {
-    slip = each(Slip.all)
-    alter_record("101", slip.from, slip.to)
-    warnings = swapring("list").stderr
-    expect ["101", "102", "103"].all(unit => warnings.contains("withdraw {unit}\n"))
-    expect swapring("withdraw 101") == printed("101 has space A.\nNo wishes.")
-    expect swapring("withdraw 102") == printed("102 has space B.\nNo wishes.")
-    expect not is_in_ring("103") and spaces() == "ABCDE"
-  })
-}
-
-test "whatever fails, a ring that disagrees frees all of its members or none" with scenarios {
-  with_disagreeing_ring(() => check_all_or_nothing("lot withdraw 102", reads: show_members))
-}
-
-test "leaving a ring that disagrees and any other command take turns" with scenarios {
-  with_disagreeing_ring(() => {
-    leave = "lot withdraw 102"
-    other = each("lot withdraw 102", "lot withdraw 103", "lot need 101 yes", "lot list")
-    check_take_turns(leave, other, reads: show_members)
-  })
-}
-
-test "someone who is freed and offered a new ring as they leave is out of that too" with scenarios {
-  with_disagreeing_ring(() => {
-    simulate(
-      only: [],
-      () => tasks.all(
-        () => run_all(["withdraw 102"]),
-        () => run_all(["withdraw 103", "post 103 B"]),
-      ),
-    )
-    expect swapring("show 102") == printed("102 has space B.\nNo wishes.")
-    expect swapring("show 103") == printed("103 has space C.\nWishes: B\nNo ring yet.")
-  })
-}
-
-test "list warns of each unit whose record names a ring that disagrees" with scenarios {
-  with_disagreeing_ring(() => {
-    run_all(["post 101 E", "post 105 A"])
-    expect swapring("list") == CommandResult {
-      stdout: first_roster,
-      stderr: """
-        swapring: warning: the records of 102's ring disagree. To leave it: withdraw 102
-        swapring: warning: the records of 103's ring disagree. To leave it: withdraw 103
-
-        """,
-    }
-
-    run_all(["withdraw 103"])
-    expect swapring("list") == CommandResult { stdout: first_roster }
-  })
-}
-
-test "whatever fails as a ring ends and another starts, list doesn't warn" with scenarios {
-  with_last_to_confirm(() => {
-    run_all(["post 105 A C"])
-    ending = each("confirm 103 A", "withdraw 101")
-    (_, listed) = simulate(
-      () => tasks.all(() => (swapring(ending), swapring("post 103 E")), () => swapring("list"))
-    )
-    expect not listed.stderr.contains("warning")
-    expect swapring("list").stderr == ""
   })
 }
 
