@@ -1,4 +1,4 @@
-// The office's commands, through the real main. The simulated clock starts on 2027-03-01.
+// `rings`, `sweep` and pauses, through the real main. The simulated clock starts on 2027-03-01.
 import tasks
 import server/scenarios { CommandResult, check_all_or_nothing, move_clock, power_loss, write_file }
 import ./helpers {
