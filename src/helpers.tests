@@ -40,6 +40,8 @@ pub fn with_complex_of(roster: Str, scene: fn()) {
 
 pub fn swapring(command: Str) -> CommandResult { run_command("lot {command}") }
 
+pub fn on_the_10th(command: Str) -> CommandResult { swapring("{command} --today 2027-01-10") }
+
 pub fn run_all(commands: [Str]) {
   for command in commands { expect swapring(command).exit_code == 0 }
 }

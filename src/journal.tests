@@ -9,11 +9,15 @@ import ./helpers {
   stopped, swapring, with_complex, with_last_to_confirm, with_ring,
 }
 
+fn write_entry(name: Str, records: [Text]) {
+  write_file("lot/journal/{name}.json", "\{\"records\":[{records.join(",")}]}")
+}
+
 // Leaves the folder as a process would that died between the two records of a swap.
 fn leave_half_a_swap() {
   first = `{"unit":"101","space":{"name":"B","is_accessible":false},"needs_accessible":false}`
   second = `{"unit":"102","space":{"name":"A","is_accessible":false},"needs_accessible":false}`
-  write_file("lot/journal/101.json", "\{\"records\":[{first},{second}]}")
+  write_entry("101", [first, second])
   restore("101", first)
 }
 
@@ -39,6 +43,18 @@ test "whatever fails as a half-done change is finished, all of it still happens"
   })
 }
 
+test "a withdrawal is too late once the move is in the journal" with scenarios {
+  with_complex(() => {
+    run_all(["post 102 A", "post 101 B", "confirm 102 A"])
+    confirmed = back_up("102")
+    run_all(["confirm 101 B"])
+    write_entry("101", [back_up("101"), back_up("102")])
+    restore("102", confirmed)
+    expect swapring("withdraw 102")
+      == stopped(1, "too late: your ring is complete, and your space is now A")
+  })
+}
+
 test "two commands can come upon the same half-done change" with scenarios {
   with_complex(() => {
     leave_half_a_swap()
@@ -57,7 +73,7 @@ test "a search finds residents who were freed by a half-done change" with scenar
     in_ring = back_up("103")
     run_all(["withdraw 101"])
     freed = ["101", "102", "103"].map(back_up)
-    write_file("lot/journal/101.json", "\{\"records\":[{freed.join(",")}]}")
+    write_entry("101", freed)
     restore("103", in_ring)
 
     run_all(["post 105 C"])
@@ -87,7 +103,7 @@ test "an entry with the wrong name or an unknown unit is reported, and not writt
       each(("101", "102", "is another unit's entry"), ("999", "999", "has an unknown unit"))
     record = read_file("lot/residents/{unit}.json")
     changed = back_up("103").replace("103", unit)
-    write_file("lot/journal/{name}.json", "\{\"records\":[{changed}]}")
+    write_entry(name, [changed])
     expect swapring(each("list", "show 101")) == damaged("journal/{name}.json {problem}")
     expect read_file("lot/residents/{unit}.json") == record
   })

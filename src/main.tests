@@ -82,6 +82,7 @@ test "whatever fails, init makes the whole folder or none" with scenarios {
 test "names that the complex doesn't have are refused" with scenarios {
   with_complex(() => {
     expect swapring("post 999 A") == stopped(1, "there's no unit 999")
+    expect swapring("post 999 Z9") == stopped(1, "there's no space Z9")
     expect swapring("withdraw 101 Z") == stopped(1, "there's no space Z")
     expect swapring("show ../complex").exit_code == 2
     expect swapring("post 101").exit_code == 2

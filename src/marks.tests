@@ -3,8 +3,8 @@ import tasks
 import server/scenarios { CommandResult, check_all_or_nothing, power_loss, read_file, write_file }
 import ./helpers {
   all_records, alter_record, back_up, check_take_turns, damaged, first_roster, is_in_ring,
-  offer_warning, old_101, old_102, printed, restore, roster_header, run_all, spaces, stopped,
-  swapring, with_complex, with_complex_of, with_disagreeing_ring, with_last_to_confirm,
+  offer_warning, old_101, old_102, on_the_10th, printed, restore, roster_header, run_all, spaces,
+  stopped, swapring, with_complex, with_complex_of, with_disagreeing_ring, with_last_to_confirm,
 }
 
 fn all_files() -> (List<Text>, Text?) { (all_records(), read_file("lot/complex.json")) }
@@ -21,8 +21,6 @@ fn with_swap_under_way(scene: fn()) {
     scene()
   })
 }
-
-fn on_the_10th(command: Str) -> CommandResult { swapring("{command} --today 2027-01-10") }
 
 test "marks change what's posted, shown and listed" with scenarios {
   with_swap_under_way(() => {
@@ -144,6 +142,13 @@ test "a ring is called off if the space that it offers no longer meets a need" w
     expect swapring("search 104") == printed(
       "104 has space D (accessible).\nNeeds an accessible space.\nWishes: E\nNo ring yet."
     )
+  })
+}
+
+test "a mark that calls a ring off warns of that, and not of a lost confirmation" with scenarios {
+  with_complex_of("{roster_header}103,C,yes,yes\n105,E,yes,no\n", () => {
+    run_all(["post 103 E", "post 105 C --today 2027-01-08", "confirm 103 E --today 2027-01-08"])
+    expect on_the_10th("mark E no") == called_off("E isn't accessible. 105 has it.", "105 103")
   })
 }
 
@@ -277,6 +282,23 @@ test "a half-done mark counts for someone who doesn't have the space" with scena
     expect swapring("post 104 A") == stopped(1, "you need an accessible space, and A isn't one")
     leave_half_a_mark(is_record_written: each(false, true))
     expect swapring("post 104 A").stdout.contains("  104: D -> A (accessible), waiting\n")
+  })
+}
+
+test "a post that a half-done mark allows is offered its ring" with scenarios {
+  with_complex_of("{roster_header}101,A,no,no\n103,C,yes,yes\n", () => {
+    run_all(["post 101 C"])
+    leave_half_a_mark(is_record_written: false)
+    expect on_the_10th("post 103 A") == printed("""
+      Posted.
+      103 has space C (accessible).
+      Needs an accessible space.
+      Wishes: A
+      In a ring of 2, until 2027-01-17:
+        103: C -> A (accessible), waiting
+        101: A -> C (accessible), waiting
+      To agree: confirm 103 A
+      """)
   })
 }
 

@@ -2,7 +2,8 @@
 import tasks
 import server/scenarios { check_all_or_nothing }
 import ./helpers {
-  first_roster, is_in_ring, printed, run_all, show_members, swapring, with_complex, with_ring,
+  first_roster, is_in_ring, on_the_10th, printed, roster_header, run_all, show_members, swapring,
+  with_complex, with_complex_of, with_ring,
 }
 
 test "the post that closes a ring offers it to every member, and moves nobody" with scenarios {
@@ -20,6 +21,46 @@ test "the post that closes a ring offers it to every member, and moves nobody" w
       """)
     expect is_in_ring("102") and is_in_ring("103") and not is_in_ring("105")
     expect swapring("list").stdout == first_roster
+  })
+}
+
+test "a ring of five is offered, and a ring of six isn't" with scenarios {
+  rows = "101,A,no,no\n102,B,no,no\n103,C,no,no\n104,D,no,no\n105,E,yes,no\n106,F,no,no\n"
+  with_complex_of("{roster_header}{rows}", () => {
+    run_all(["post 102 C", "post 103 D", "post 104 E", "post 105 F", "post 106 A"])
+    expect on_the_10th("post 101 B")
+      == printed("Posted.\n101 has space A.\nWishes: B\nNo ring yet.")
+    expect on_the_10th("post 101 C") == printed("""
+      Posted.
+      101 has space A.
+      Wishes: B C
+      In a ring of 5, until 2027-01-17:
+        101: A -> C, waiting
+        103: C -> D, waiting
+        104: D -> E (accessible), waiting
+        105: E -> F, waiting
+        106: F -> A, waiting
+      To agree: confirm 101 C
+      """)
+    expect on_the_10th("need 105 yes") == printed(
+      "105 has space E (accessible).\nNeeds an accessible space.\nWishes: F\nNo ring yet."
+    )
+  })
+}
+
+test "of the shortest rings, the one with the earliest wish is offered" with scenarios {
+  rows = "101,A,no,no\n102,B,no,no\n103,C,no,no\n104,D,no,no\n"
+  with_complex_of("{roster_header}{rows}", () => {
+    run_all(["post 102 A", "post 103 A", "post 104 B"])
+    expect on_the_10th("post 101 D C B") == printed("""
+      Posted.
+      101 has space A.
+      Wishes: D C B
+      In a ring of 2, until 2027-01-17:
+        101: A -> C, waiting
+        103: C -> A, waiting
+      To agree: confirm 101 C
+      """)
   })
 }
 
