@@ -27,6 +27,12 @@ pub type Refusal =
   | too_late(new_space: Name)
   | needed(space: Name, holder: Name)
 
+// What a mark did to the ring that has its space, if there is one.
+pub type MarkEffect =
+  | ring_unchanged
+  | called_off(members: List<Name>)
+  | made_ordinary(taker: Name)  // The ring goes on, but this member has to confirm anew.
+
 // Either residents who are in no ring, or all the members of one, in its order. In a ring, each
 // member is to get the next one's space, and the last is to get the first's.
 pub type Group { pub readonly members: List<Resident> }
@@ -76,7 +82,7 @@ pub fn next_space(members: [Resident], at: Size) -> read Space {
 }
 
 // The position of the member whom the ring offers the holder's space.
-pub fn taker_of(members: [Resident], holder: Size) -> Size {
+fn taker_of(members: [Resident], holder: Size) -> Size {
   require holder < members.size
 
   if holder == 0 { members.size - 1 } else { holder - 1 }
@@ -382,7 +388,7 @@ fn Group.set_need(edit self, actor: Size, needs_accessible: Bool) {
 // Marks the member's space as accessible or not. Their ring goes on, unless it would now leave
 // someone without the accessible space that they need and have. If the space becomes ordinary,
 // whoever is offered it has to confirm again.
-pub fn Group.mark(edit self, holder: Size, is_accessible: Bool) {
+pub fn Group.mark(edit self, holder: Size, is_accessible: Bool) -> MarkEffect {
   require holder < @members.size
 
   spec own = (old @members)[holder]
@@ -413,13 +419,30 @@ pub fn Group.mark(edit self, holder: Size, is_accessible: Bool) {
     }
   }
 
+  // The effect that's reported is the one that it had.
+  claim if succeeds {
+    match result {
+      :ring_unchanged => own.ring.is_empty() or (@is_ring() and not becomes_ordinary)
+      :called_off(members) => own.ring.size > 0 and members == own.ring and not @is_ring()
+      :made_ordinary(taker) => @is_ring() and becomes_ordinary and any i, member in @members {
+        member.unit == taker and holder == if i + 1 == @members.size { 0 } else { i + 1 }
+      }
+    }
+  }
+
+  was_ring = @is_ring()
   edit member = @members[holder]
   marked = Space { name: member.space.name, is_accessible }
-  if marked == member.space { return }
+  if marked == member.space { return :ring_unchanged }
   if not member.can_use(marked) { fail Refusal.needed(marked.name, member.unit) }
   member.space = marked
-  if not is_accessible { @members[taker_of(@members, holder)].has_confirmed = false }
+  taker = taker_of(@members, holder)
+  if not is_accessible { @members[taker].has_confirmed = false }
   call_off_if_broken(edit @members)
+
+  if not was_ring { return :ring_unchanged }
+  if not @is_ring() { return :called_off(@units()) }
+  if is_accessible { :ring_unchanged } else { :made_ordinary(@members[taker].unit) }
 }
 
 // A confirmation names the space, so that it can't be taken for a different move if another ring

@@ -166,14 +166,8 @@ fn act(shared: SharedFolder, unit: Name, action: Action) {
 
 fn mark(shared: SharedFolder, space: Space) {
   outcome = store.mark(shared, space)
-  Console.print(report.marked(space, outcome.was.unit))
-  if not outcome.was.ring.is_empty() and not outcome.group.is_ring() {
-    io.print_error("swapring: warning: {report.called_off(outcome.group.members)}")
-  } else if outcome.group.is_ring()
-      and outcome.was.space.is_accessible
-      and not space.is_accessible {
-    io.print_error("swapring: warning: {report.offer_changed(outcome.group.members, space)}")
-  }
+  Console.print(report.marked(space, outcome.holder))
+  if report.mark_warning(space, outcome.effect) is some(warning) { warn(warning) }
 }
 
 fn list(shared: SharedFolder) {
@@ -216,10 +210,10 @@ fn sweep(shared: SharedFolder) {
 }
 
 fn warn_of_disagreements(records: [Resident], rings: [Group]) {
-  for record in group.disagreeing_records(records, rings) {
-    io.print_error("swapring: warning: {report.disagreement(record)}")
-  }
+  for record in group.disagreeing_records(records, rings) { warn(report.disagreement(record)) }
 }
+
+fn warn(message: Str) { io.print_error("swapring: warning: {message}") }
 
 fn stop(exit: Exit, message: Str) -> u8 {
   io.report(exit.code, "swapring: {system.unquoted_line(message)}")

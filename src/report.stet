@@ -1,7 +1,7 @@
 // What residents and the office read at the terminal.
 import csv
 import time { Date }
-import ./group { Group, Refusal, next_space, taker_of }
+import ./group { Group, MarkEffect, Refusal, next_space }
 import ./resident { Name, Resident, Space }
 import ./roster { yes_or_no }
 
@@ -65,16 +65,16 @@ pub fn marked(space: Space, holder: Name) -> Text {
   "{space.name} {if space.is_accessible { "is" } else { "isn't" }} accessible. {holder} has it."
 }
 
-pub fn called_off(ring: [Resident]) -> Text {
-  "the ring of {list_units(ring)} is called off, or it would take a needed accessible space"
-}
-
-// Says whom to tell that one of the ring's spaces has become ordinary.
-pub fn offer_changed(ring: [Resident], space: Space) -> Text {
-  holder = ring.find_where(member => member.space == space) else panic("it's the space's ring")
-  taker = ring[taker_of(ring, holder)].unit
-  "tell {taker} that {space.name}, which their ring offers, is no longer accessible. "
-    + "Any confirmation that they gave doesn't count"
+// Returns none if the office has nobody to tell.
+pub fn mark_warning(space: Space, effect: MarkEffect) -> Text? {
+  match effect {
+    :ring_unchanged => none
+    :called_off(members) =>
+      "the ring of {members.join(" ")} is called off, or it would take a needed accessible space"
+    :made_ordinary(taker) =>
+      "tell {taker} that {space.name}, which their ring offers, is no longer accessible. "
+        + "Any confirmation that they gave doesn't count"
+  }
 }
 
 pub fn refusal(reason: Refusal) -> Text {

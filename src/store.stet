@@ -3,7 +3,7 @@
 import io
 import uuid
 import ./folder { Complex, Entry, LockedFolder, SharedFolder, Unknown }
-import ./group { Action, Group }
+import ./group { Action, Group, MarkEffect }
 import ./journal
 import ./locks
 import ./promises {
@@ -242,8 +242,10 @@ pub fn sweep_ring(shared: SharedFolder, units: [Name]) -> List<Resident>? {
   if ends { now.members } else { none }
 }
 
-// Marks a space as accessible or not. The outcome is its holder's.
-pub fn mark(shared: SharedFolder, space: Space) -> Outcome {
+pub data MarkOutcome { holder: Name, effect: MarkEffect }
+
+// Marks a space as accessible or not.
+pub fn mark(shared: SharedFolder, space: Space) -> MarkOutcome {
   claim locks.are_all_released()
 
   // What's saved is what the mark made, and it's only reported once it's saved.
@@ -253,7 +255,9 @@ pub fn mark(shared: SharedFolder, space: Space) -> Outcome {
       and any Group.mark(group, _, _) returned _ { group.members == saved }
   }
 
-  claim if succeeds { save_changes returned _ }
+  claim if succeeds {
+    save_changes returned _ and any Group.mark(_, _, _) returned effect { result.effect == effect }
+  }
 
   // Every record stays locked, so that no command goes on with the space as it was.
   locked = journal.lock_all_settled(shared)
@@ -265,9 +269,9 @@ pub fn mark(shared: SharedFolder, space: Space) -> Outcome {
   was = locked.read_records(units)
   var now = Group.of(was) else fail Disagreement { record }
   holder = was.find(record) else panic("it's in its own group, and has stayed locked")
-  now.mark(holder, space.is_accessible)
+  effect = now.mark(holder, space.is_accessible)
   save_changes(locked, was, now.members, marked: space)
-  Outcome { was: record, group: now }
+  MarkOutcome { holder: record.unit, effect }
 }
 
 // These records were read under the locks that are still held, and no change has been saved since.
