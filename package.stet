@@ -7,6 +7,6 @@ limits src/main.stet
   // A record only changes through the store, which has to prove that the change is fair.
   only src/store may use src/journal.commit
   only src/journal may use src/folder.LockedFolder.save_entry, src/folder.LockedFolder.save_record
-  only src/journal may use src/folder.LockedFolder.save_mark, src/folder.LockedFolder.remove_entry
+  only src/journal may use src/folder.LockedFolder.save_space, src/folder.LockedFolder.remove_entry
   // Whoever locks a record has to finish any change to it that was left half done.
   only src/journal may use src/folder.SharedFolder.lock, src/folder.SharedFolder.lock_all

@@ -247,7 +247,7 @@ pub fn LockedFolder.save_record(self, record: Resident) {
 
 // Only one command at a time gets here. It holds the lock of the space's holder, and a new mark
 // finishes every earlier one first.
-pub fn LockedFolder.save_mark(self, marked: Space) {
+pub fn LockedFolder.save_space(self, marked: Space) {
   claim never uses files except [files.read, io.Folder.save]
   claim if succeeds { io.Folder.save returned _ }
   claim before io.Folder.save(_, name, contents, _, durable) {

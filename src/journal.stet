@@ -20,7 +20,7 @@ pub fn commit(locked: LockedFolder, entry: Entry) {
     LockedFolder.sync_journal,
     LockedFolder.save_entry,
     LockedFolder.save_record,
-    LockedFolder.save_mark,
+    LockedFolder.save_space,
     LockedFolder.remove_entry,
   ]
 
@@ -35,7 +35,7 @@ pub fn commit(locked: LockedFolder, entry: Entry) {
       and LockedFolder.remove_entry never called
   }
 
-  claim before LockedFolder.save_mark(_, space) {
+  claim before LockedFolder.save_space(_, space) {
     entry.marked == space
       and LockedFolder.save_entry returned _
       and LockedFolder.remove_entry never called
@@ -43,7 +43,7 @@ pub fn commit(locked: LockedFolder, entry: Entry) {
 
   claim before LockedFolder.remove_entry(_, removed) {
     removed == entry
-      and (entry.marked is none or LockedFolder.save_mark returned _)
+      and (entry.marked is none or LockedFolder.save_space returned _)
       and every record in entry.records { LockedFolder.save_record(_, record) returned _ }
   }
 
@@ -57,7 +57,7 @@ pub fn commit(locked: LockedFolder, entry: Entry) {
     locked.sync_journal()
     locked.save_entry(entry)
     for record in entry.records { locked.save_record(record) }
-    if entry.marked is some(space) { locked.save_mark(space) }
+    if entry.marked is some(space) { locked.save_space(space) }
     locked.remove_entry(entry)
   } catch io.Error(cause) {
     fail InDoubt { cause }

@@ -16,9 +16,11 @@ import ./resident { Name, Resident, Space }
 import ./roster
 import ./store
 
-// A new change is only committed by save_changes, whose callers have to prove that it's fair.
+// A new change is only committed by save_changes or save_mark, whose callers have to prove that
+// it's fair.
 claim never uses journal.commit except [
   store.save_changes,
+  store.save_mark,
   journal.lock_settled,
   journal.lock_all_settled,
 ]
@@ -27,10 +29,11 @@ claim never uses journal.commit except [
 claim before store.save_changes(_, was, _) inside store.act,
     store.try_leave,
     store.try_offer,
-    store.sweep_ring,
-    store.mark {
+    store.sweep_ring {
   store.are_current(was)
 }
+
+claim before store.save_mark(_, was, _, _) inside store.mark { store.are_current(was) }
 
 claim before LockedFolder.read_records(_, units) inside store.act,
   store.try_leave,
@@ -103,6 +106,9 @@ fn run(options: Options, today: Today) {
       options.command is :post(asker, _) | :search(asker) and asker == unit
     }
   }
+
+  // Only the office's mark saves one, so the claims on save_changes cover every other command.
+  claim before store.save_mark(_, _, _, _) { options.command is :mark(_, _) }
 
   match options.command {
     :init(roster_file) => init(options.folder.path(), roster_file.path())

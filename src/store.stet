@@ -249,14 +249,14 @@ pub fn mark(shared: SharedFolder, space: Space) -> MarkOutcome {
   claim locks.are_all_released()
 
   // What's saved is what the mark made, and it's only reported once it's saved.
-  claim before save_changes(_, _, saved, marked) {
+  claim before save_mark(_, _, saved, marked) {
     marked == space
       and has_checked_everyone()
       and any Group.mark(group, _, _) returned _ { group.members == saved }
   }
 
   claim if succeeds {
-    save_changes returned _ and any Group.mark(_, _, _) returned effect { result.effect == effect }
+    save_mark returned _ and any Group.mark(_, _, _) returned effect { result.effect == effect }
   }
 
   // Every record stays locked, so that no command goes on with the space as it was.
@@ -270,7 +270,7 @@ pub fn mark(shared: SharedFolder, space: Space) -> MarkOutcome {
   var now = Group.of(was) else fail Disagreement { record }
   holder = was.find(record) else panic("it's in its own group, and has stayed locked")
   effect = now.mark(holder, space.is_accessible)
-  save_changes(locked, was, now.members, marked: space)
+  save_mark(locked, was, now.members, space)
   MarkOutcome { holder: record.unit, effect }
 }
 
@@ -289,27 +289,46 @@ pub spec fn has_checked_everyone() -> Bool {
   }
 }
 
-fn save_changes(locked: LockedFolder, was: [Resident], now: [Resident], marked: Space? = none) {
-  proved require locked.holds_all(was)
-  proved require group.are_different(now)
-  proved require if marked is some(space) {
-    is_fair_mark(was, now, space) and locked.holds_everyone()
-  } else {
-    is_fair(was, now) and respects_last_days(was, now, locked.today())
-  }
+// What every change has to meet, whichever command makes it.
+spec fn may_be_saved(locked: LockedFolder, was: [Resident], now: [Resident]) -> Bool {
+  locked.holds_all(was)
+    and group.are_different(now)
+    and pauses_fairly(was, now, locked.today())
+    and respects_confirmations(was, now)
+}
 
-  proved require pauses_fairly(was, now, locked.today())
-  proved require respects_confirmations(was, now)
+// Saves a change that leaves the complex's spaces as they are.
+fn save_changes(locked: LockedFolder, was: [Resident], now: [Resident]) {
+  proved require may_be_saved(locked, was, now)
+  proved require is_fair(was, now) and respects_last_days(was, now, locked.today())
 
   // The whole change goes in one entry, which has nothing else.
+  claim before journal.commit(_, entry) {
+    is_whole_change(entry.records, was, now) and entry.marked is none
+  }
+
+  claim if succeeds { now == was or journal.commit returned _ }
+
+  records = changed_records(was, now)
+  if not records.is_empty() { journal.commit(locked, Entry { records }) }
+}
+
+// Saves the marked space, in the same entry as the records that it changes.
+fn save_mark(locked: LockedFolder, was: [Resident], now: [Resident], marked: Space) {
+  proved require may_be_saved(locked, was, now)
+  proved require is_fair_mark(was, now, marked) and locked.holds_everyone()
   claim before journal.commit(_, entry) {
     is_whole_change(entry.records, was, now) and entry.marked == marked
   }
 
   claim if succeeds { now == was or journal.commit returned _ }
 
-  records = now.filter(member => not was.has(member))
+  records = changed_records(was, now)
   if not records.is_empty() { journal.commit(locked, Entry { records, marked }) }
+}
+
+fn changed_records(was: [Resident], now: [Resident]) -> List<Resident> {
+  now.filter(member => not was.has(member))
 }
 
 // Returns every record, as they all were at one moment.
