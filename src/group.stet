@@ -4,8 +4,8 @@ import time { Date }
 import uuid { Uuid }
 import ./calendar { Today }
 import ./promises {
-  could_be_ring, ends_only_own_offer, has_expired, is_fair, is_fair_mark, is_harmless_sweep,
-  nobody_moves, respects_confirmations, respects_last_days, whole_ring_moves, would_strand,
+  could_be_ring, has_expired, is_fair, is_fair_mark, is_harmless_sweep, nobody_moves,
+  respects_confirmations, respects_last_days, whole_ring_moves, would_strand,
 }
 import ./resident { Name, Resident, Space }
 
@@ -519,40 +519,4 @@ proof fn rotation_is_permutation(before: [Space], after: [Space]) {
 // Frees all of a ring's members if one of them no longer wants their part. They keep their wishes.
 fn call_off_if_broken(edit members: List<Resident>) {
   if not can_trade(members) { members = members.map(member => member.freed()) }
-}
-
-// Of all the records at one moment, returns the rings that agree, in their first members' order.
-pub fn rings_among(records: [Resident]) -> List<Group> {
-  var positions = Map<Name, Size>()
-  for at, record in records { positions[record.unit] = at }
-
-  // Each ring is tried once, as its first member has it.
-  var rings = List<Group>()
-  for record in records {
-    if record.ring.first() != record.unit { continue }
-    members = record.ring.filter_map(unit => positions.get(unit)).map(at => records[at])
-    if Group.of(members) is some(ring) { rings.push(ring) }
-  }
-
-  rings
-}
-
-// Given the rings that agree, returns the records that name any other.
-pub fn disagreeing_records(records: [Resident], rings: [Group]) -> List<Resident> {
-  agreeing = Set.of(rings.flat_map(ring => ring.units()))
-  records.filter(record => not record.ring.is_empty() and not agreeing.has(record.unit))
-}
-
-// Withdraws all of one member's wishes, from records that disagree and so can't be a Group.
-pub fn after_leaving(members: [Resident], actor: Size) -> List<Resident> {
-  require actor < members.size and are_different(members)
-  claim is_fair(members, result) and nobody_moves(members, result)
-  claim ends_only_own_offer(members, result, members[actor])
-
-  var freed = members.map(member => {
-    if member.names_same_offer(members[actor]) { member.freed() } else { member }
-  })
-
-  freed[actor].wishes.clear()
-  freed
 }

@@ -6,6 +6,7 @@ import error
 import io
 import system
 import ./calendar { Today }
+import ./disagreements { disagreeing_records, rings_among }
 import ./folder { LockedFolder, SharedFolder }
 import ./group { Action, Group }
 import ./journal
@@ -179,12 +180,12 @@ fn mark(shared: SharedFolder, space: Space) {
 fn list(shared: SharedFolder) {
   records = store.snapshot(shared)
   io.write_stdout(roster.format(records))
-  warn_of_disagreements(records, group.rings_among(records))
+  warn_of_disagreements(records, rings_among(records))
 }
 
 fn list_rings(shared: SharedFolder) {
   records = store.snapshot(shared)
-  rings = group.rings_among(records)
+  rings = rings_among(records)
   io.write_stdout(report.rings_table(rings))
   warn_of_disagreements(records, rings)
 }
@@ -195,7 +196,7 @@ fn sweep(shared: SharedFolder) {
   claim before store.save_changes(_, was, now) { is_harmless_sweep(was, now, shared.today) }
 
   records = store.snapshot(shared)
-  rings = group.rings_among(records)
+  rings = rings_among(records)
   warn_of_disagreements(records, rings)
 
   var expired = 0
@@ -216,7 +217,7 @@ fn sweep(shared: SharedFolder) {
 }
 
 fn warn_of_disagreements(records: [Resident], rings: [Group]) {
-  for record in group.disagreeing_records(records, rings) { warn(report.disagreement(record)) }
+  for record in disagreeing_records(records, rings) { warn(report.disagreement(record)) }
 }
 
 fn warn(message: Str) { io.print_error("swapring: warning: {message}") }

@@ -2,6 +2,7 @@
 // needs, and has let go by the time that it returns.
 import io
 import uuid
+import ./disagreements
 import ./folder { Complex, Entry, LockedFolder, SharedFolder, Unknown }
 import ./group { Action, Group, MarkEffect }
 import ./journal
@@ -132,7 +133,7 @@ fn try_leave(shared: SharedFolder, record: Resident) -> Group? {
   was = locked.read_records(units)
   actor = try was.find(record)
   if Group.of(was) is not none { return none }
-  now = group.after_leaving(was, actor)
+  now = disagreements.after_leaving(was, actor)
   save_changes(locked, was, now)
   Group.of([now[actor]]) else panic("one free resident is a group")
 }
