@@ -4,8 +4,9 @@ import time { Date }
 import uuid { Uuid }
 import ./calendar { Today }
 import ./promises {
-  could_be_ring, has_expired, is_fair, is_fair_mark, is_harmless_sweep, nobody_moves,
-  respects_confirmations, respects_last_days, whole_ring_moves, would_strand,
+  could_be_ring, has_expired, is_fair, is_fair_mark, is_harmless_sweep, next_position, nobody_moves,
+  offered_space, out_of_ring, respects_confirmations, respects_last_days, whole_ring_moves,
+  would_strand,
 }
 import ./resident { Name, Resident, Space }
 
@@ -105,7 +106,7 @@ pub fn Group.expired_after(self, today: Date) -> Date? {
 spec fn Group.offers(self, at: Int, space: Name) -> Bool {
   0 <= at < @members.size
     and @members[at].ring.size > 0
-    and @members[(at + 1) % @members.size].space.name == space
+    and offered_space(@members, at).name == space
 }
 
 spec fn Group.refuses(self, actor: Int, action: Action, today: Date) -> Bool {
@@ -126,7 +127,7 @@ spec fn Group.refuses(self, actor: Int, action: Action, today: Date) -> Bool {
 // The action says that the member no longer wants the space that their ring offers.
 spec fn Group.is_declined(self, actor: Int, action: Action) -> Bool {
   member = @members.get(actor) else return false
-  offered = @members[if actor + 1 == @members.size { 0 } else { actor + 1 }].space
+  offered = offered_space(@members, actor)
   match action {
     :look | :resume | :post(_) | :confirm(_) => false
     :withdraw(spaces) => spaces.has(offered.name)
@@ -184,14 +185,7 @@ pub fn Group.sweep(edit self, today: Today) {
   claim every i, was in old @members {
     if has_expired(was, today) {
       missed_day = if was.has_confirmed { none } else { was.last_day }
-      @members[i] == Resident {
-        ..was,
-        ring: [],
-        offer_id: none,
-        last_day: none,
-        has_confirmed: false,
-        missed_day,
-      }
+      @members[i] == Resident { ..out_of_ring(was), missed_day }
     } else if was.ring.size > 0 and was.last_day is none {
       @members[i] == Resident { ..was, last_day: calendar.last_day_from(today) }
     } else {
@@ -402,16 +396,13 @@ pub fn Group.mark(edit self, holder: Size, is_accessible: Bool) -> MarkEffect {
   // A ring ends just if it would now strand someone. Otherwise only the space changes, and the
   // confirmation of whoever was offered it as accessible.
   claim if succeeds and own.ring.size > 0 {
-    strands = any i in 0..@members.size {
-      would_strand(@members[i], @members[if i + 1 == @members.size { 0 } else { i + 1 }].space)
-    }
-
+    strands = any i in 0..@members.size { would_strand(@members[i], offered_space(@members, i)) }
     every i, was in old @members {
       if strands {
         @members[i].ring.is_empty()
       } else if i == holder {
         @members[i] == Resident { ..was, space }
-      } else if becomes_ordinary and holder == if i + 1 == @members.size { 0 } else { i + 1 } {
+      } else if becomes_ordinary and holder == next_position(i, @members.size) {
         @members[i] == Resident { ..was, has_confirmed: false }
       } else {
         @members[i] == was
@@ -425,7 +416,7 @@ pub fn Group.mark(edit self, holder: Size, is_accessible: Bool) -> MarkEffect {
       :ring_unchanged => own.ring.is_empty() or (@is_ring() and not becomes_ordinary)
       :called_off(members) => own.ring.size > 0 and members == own.ring and not @is_ring()
       :made_ordinary(taker) => @is_ring() and becomes_ordinary and any i, member in @members {
-        member.unit == taker and holder == if i + 1 == @members.size { 0 } else { i + 1 }
+        member.unit == taker and holder == next_position(i, @members.size)
       }
     }
   }
@@ -457,8 +448,8 @@ fn Group.confirm(edit self, actor: Size, space: Name, today: Date) {
   claim every i, before in old @members {
     if agrees and is_last {
       @members[i] == Resident {
-        ..before.freed(),
-        space: next_space(old @members, i),
+        ..out_of_ring(before),
+        space: offered_space(old @members, i),
         wishes: [],
         moved_from: before.space.name,
       }
@@ -487,7 +478,7 @@ fn completed(members: [Resident]) -> List<Resident> {
   claim is_permutation(members.map(each => each.space), result.map(each => each.space))
   claim result.size == members.size and every i in 0..members.size {
     result[i].unit == members[i].unit
-      and result[i].space == next_space(members, i)
+      and result[i].space == offered_space(members, i)
       and result[i].needs_accessible == members[i].needs_accessible
       and result[i].wishes.is_empty()
       and result[i].ring.is_empty()
@@ -507,10 +498,7 @@ fn completed(members: [Resident]) -> List<Resident> {
 
 proof fn rotation_is_permutation(before: [Space], after: [Space]) {
   require after.size == before.size
-  require every i in 0..before.size {
-    after[i] == before[if i + 1 == before.size { 0 } else { i + 1 }]
-  }
-
+  require every i in 0..before.size { after[i] == before[next_position(i, before.size)] }
   claim is_permutation(before, after)
 
   if before.size > 0 { prove after == before[1..] + before[..1] }

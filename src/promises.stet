@@ -3,6 +3,23 @@
 import time { Date }
 import ./resident { Resident, Space }
 
+// Who comes after this position in a ring of that size. The first comes after the last.
+pub spec fn next_position(at: Int, size: Int) -> Int {
+  if at + 1 == size { 0 } else { at + 1 }
+}
+
+// Given a ring's members in order, the one at this position is offered the next one's space.
+pub spec fn offered_space(members: [Resident], at: Int) -> Space {
+  require 0 <= at < members.size
+
+  members[next_position(at, members.size)].space
+}
+
+// The record of a resident who has been freed, with nothing left of their ring.
+pub spec fn out_of_ring(resident: Resident) -> Resident {
+  Resident { ..resident, ring: [], offer_id: none, last_day: none, has_confirmed: false }
+}
+
 // Each resident has one of these spaces, and no two have the same one.
 pub spec fn have_own_spaces(residents: [Resident], spaces: [Space]) -> Bool {
   (every resident in residents { spaces.has(resident.space) })
@@ -25,7 +42,7 @@ pub spec fn has_expired(resident: Resident, today: Date) -> Bool {
 // one's space.
 pub spec fn could_be_ring(residents: [Resident]) -> Bool {
   residents.size >= 2 and every i, resident in residents {
-    next = residents[if i + 1 == residents.size { 0 } else { i + 1 }].space
+    next = offered_space(residents, i)
     resident.ring.is_empty()
       and resident.missed_day is none
       and (every j in 0..i { residents[j].unit != resident.unit })
@@ -87,8 +104,9 @@ pub spec fn pauses_fairly(was: [Resident], now: [Resident], today: Date) -> Bool
 // to an ordinary one.
 pub spec fn respects_confirmations(was: [Resident], now: [Resident]) -> Bool {
   now.size == was.size and every i, member in now {
-    next = if i + 1 == now.size { 0 } else { i + 1 }
-    if member.has_confirmed and was[next].space.is_accessible { now[next].space.is_accessible }
+    if member.has_confirmed and offered_space(was, i).is_accessible {
+      offered_space(now, i).is_accessible
+    }
   }
 }
 
@@ -112,7 +130,7 @@ pub spec fn is_fair_mark(was: [Resident], now: [Resident], marked: Space) -> Boo
     space = now[i].space
     kept = Resident { ..before, space }
     waiting = Resident { ..kept, has_confirmed: false }
-    freed = Resident { ..waiting, ring: [], offer_id: none, last_day: none }
+    freed = out_of_ring(kept)
     space.name == before.space.name
       and (space == before.space or space == marked)
       and not would_strand(before, space)
@@ -124,17 +142,9 @@ pub spec fn is_fair_mark(was: [Resident], now: [Resident], marked: Space) -> Boo
 pub spec fn ends_only_own_offer(was: [Resident], now: [Resident], leaver: Resident) -> Bool {
   now.size == was.size and every i, before in was {
     if before.unit == leaver.unit {
-      now[i] == Resident {
-        ..before,
-        wishes: [],
-        ring: [],
-        offer_id: none,
-        last_day: none,
-        has_confirmed: false,
-      }
+      now[i] == Resident { ..out_of_ring(before), wishes: [] }
     } else if before.ring == leaver.ring and before.offer_id == leaver.offer_id {
-      now[i]
-        == Resident { ..before, ring: [], offer_id: none, last_day: none, has_confirmed: false }
+      now[i] == out_of_ring(before)
     } else {
       now[i] == before
     }
