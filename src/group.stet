@@ -2,23 +2,13 @@
 // locked.
 import time { Date }
 import uuid { Uuid }
+import ./actions { Action, Request }
 import ./calendar { Today }
 import ./promises {
   could_be_ring, has_expired, is_fair, is_fair_mark, is_harmless_sweep, next_position, nobody_moves,
-  offered_space, out_of_ring, respects_confirmations, respects_last_days, whole_ring_moves,
-  would_strand,
+  offered_space, out_of_ring, respects_confirmations, respects_last_days, would_strand,
 }
 import ./resident { Name, Resident, Space }
-
-// What one resident can ask for.
-pub type Action =
-  | look
-  | resume
-  | post(List<Space>)
-  | withdraw(List<Name>)
-  | withdraw_all
-  | confirm(Name)
-  | set_need(Bool)
 
 pub type Refusal =
   | own_space(Name)
@@ -103,39 +93,6 @@ pub fn Group.expired_after(self, today: Date) -> Date? {
   if today > last_day { last_day } else { none }
 }
 
-spec fn Group.offers(self, at: Int, space: Name) -> Bool {
-  0 <= at < @members.size
-    and @members[at].ring.size > 0
-    and offered_space(@members, at).name == space
-}
-
-spec fn Group.refuses(self, actor: Int, action: Action, today: Date) -> Bool {
-  member = @members.get(actor) else return true
-  has_moved = member.moved_from is not none
-  match action {
-    :look | :resume | :set_need(_) => false
-    :post(spaces) => any space in spaces {
-      space.name == member.space.name or would_strand(member, space)
-    }
-    :withdraw(spaces) => has_moved or spaces.has(member.space.name)
-    :withdraw_all => has_moved
-    :confirm(space) => (has_expired(member, today) or not @offers(actor, space))
-      and not (has_moved and space == member.space.name)
-  }
-}
-
-// The action says that the member no longer wants the space that their ring offers.
-spec fn Group.is_declined(self, actor: Int, action: Action) -> Bool {
-  member = @members.get(actor) else return false
-  offered = offered_space(@members, actor)
-  match action {
-    :look | :resume | :post(_) | :confirm(_) => false
-    :withdraw(spaces) => spaces.has(offered.name)
-    :withdraw_all => true
-    :set_need(need) => need and member.space.is_accessible and not offered.is_accessible
-  }
-}
-
 // Holds the members in a ring, unless they're held already or can't trade. Returns whether it did.
 pub fn Group.offer(edit self, offer_id: Uuid, today: Today) -> Bool {
   claim is_fair(old @members, @members) and nobody_moves(old @members, @members)
@@ -209,108 +166,17 @@ pub fn Group.sweep(edit self, today: Today) {
 // Carries out the action for the member at that position.
 pub fn Group.apply(edit self, actor: Size, action: Action, today: Date) {
   require actor < @members.size
-  claim is_fair(old @members, @members)
-  claim fails == (old self).refuses(actor, action, today)
+
+  spec request = Request { was: old @members, actor, action, today }
+  claim fails == request.is_refused()
   claim if fails { @members == old @members }
-
-  // People move exactly when the last member confirms, in time, the space that they're offered.
-  spec agrees = action is :confirm(space)
-    and (old self).offers(actor, space)
-    and not has_expired((old @members)[actor], today)
-  spec is_last = every i in 0..(old @members).size { i == actor or (old @members)[i].has_confirmed }
-  claim if agrees and is_last {
-    succeeds
-      and whole_ring_moves(old @members, @members)
-      and every i in 0..@members.size { (old self).offers(i, @members[i].space.name) }
-  } else {
-    nobody_moves(old @members, @members)
-  }
-
-  // Nobody is taken to have confirmed unless they did, in the offer that they're in.
-  claim every i in 0..@members.size {
-    if @members[i].has_confirmed {
-      @members[i].ring == (old @members)[i].ring
-        and @members[i].offer_id == (old @members)[i].offer_id
-        and ((old @members)[i].has_confirmed or (i == actor and agrees))
-    }
-  }
-
-  // A need for an accessible space is whatever its owner last said.
-  claim every i in 0..@members.size {
-    @members[i].needs_accessible
-      == if i == actor and action is :set_need(need) {
-        need
-      } else {
-        (old @members)[i].needs_accessible
-      }
-  }
-
-  // Only its owner's post adds a wish, and a withdrawal that isn't refused removes it.
-  claim every i in 0..@members.size, wish in @members[i].wishes {
-    (old @members)[i].wishes.has(wish)
-      or (i == actor and action is :post(spaces) and spaces.any(space => space.name == wish))
-  }
-
-  claim if succeeds and action is :withdraw(spaces) {
-    every space in spaces { not @members[actor].wishes.has(space) }
-  }
-
-  claim if succeeds and action is :withdraw_all { @members[actor].wishes.is_empty() }
-
-  // A post adds all of its spaces, and a wish stays until it's withdrawn or a ring completes.
-  spec completes = agrees and is_last
-  claim if succeeds and action is :post(spaces) {
-    every space in spaces { @members[actor].wishes.has(space.name) }
-  }
-
-  claim every i, was in old @members {
-    if completes {
-      @members[i].wishes.is_empty()
-    } else if i != actor or action is :look | :resume | :confirm(_) | :set_need(_) {
-      @members[i].wishes == was.wishes
-    }
-  }
-
-  claim every wish in (old @members)[actor].wishes {
-    if action is :post(_) or (action is :withdraw(spaces) and not spaces.has(wish)) {
-      @members[actor].wishes.has(wish)
-    }
-  }
-
-  // A ring ends just when it completes or a member declines. Until then it keeps each confirmation.
-  spec ends = completes or (succeeds and (old self).is_declined(actor, action))
-  claim every i, was in old @members {
-    if ends {
-      @members[i].ring.is_empty() and not @members[i].has_confirmed
-    } else {
-      @members[i].ring == was.ring
-        and (was.ring.is_empty() or @members[i].offer_id == was.offer_id)
-        and @members[i].has_confirmed == (was.has_confirmed or (i == actor and agrees))
-    }
-  }
-
-  // A move is remembered until that resident next posts, so a withdrawal that's too late is
-  // refused.
-  claim every i, was in old @members {
-    if completes {
-      @members[i].moved_from == was.space.name
-    } else if succeeds and i == actor and action is :post(_) {
-      @members[i].moved_from is none
-    } else {
-      @members[i].moved_from == was.moved_from
-    }
-  }
-
-  claim respects_last_days(old @members, @members, today)
-
-  // No action pauses anyone, and a pause lasts until that resident's own post or search.
-  claim every i, was in old @members {
-    if succeeds and i == actor and action is :post(_) | :resume {
-      @members[i].missed_day is none
-    } else {
-      @members[i].missed_day == was.missed_day
-    }
-  }
+  claim is_fair(old @members, @members) and respects_last_days(old @members, @members, today)
+  claim request.explains_moves(@members)
+  claim request.explains_rings(@members)
+  claim request.explains_confirmations(@members)
+  claim request.explains_wishes(@members)
+  claim request.explains_needs(@members)
+  claim request.explains_pauses(@members)
 
   match action {
     :look => {}
@@ -351,11 +217,27 @@ fn without_repeats(names: [Name]) -> List<Name> {
 fn Group.withdraw(edit self, actor: Size, spaces: [Name]) {
   require actor < @members.size
 
+  // A ring ends just if the space that it offers is withdrawn.
+  claim if succeeds and (old self).is_ring() {
+    ends = spaces.has(offered_space(old @members, actor).name)
+    every i, was in old @members {
+      kept = Resident { ..was, wishes: @members[i].wishes }
+      @members[i] == if ends { out_of_ring(kept) } else { kept }
+    }
+  }
+
+  spec was = @members
   refuse_if_moved(@members[actor])
   own = @members[actor].space.name
   if spaces.has(own) { fail Refusal.own_space(own) }
   withdrawn = Set.of(spaces)
   @members[actor].wishes.retain(wish => not withdrawn.has(wish))
+  prove are_different(@members)
+  prove every i in 0..was.size { next_space(@members, i) == offered_space(was, i) }
+  prove if can_trade(was) {
+    can_trade(@members) == not spaces.has(offered_space(was, actor).name)
+  }
+
   call_off_if_broken(edit @members)
 }
 
@@ -440,20 +322,19 @@ pub fn Group.mark(edit self, holder: Size, is_accessible: Bool) -> MarkEffect {
 // has replaced the one that the member saw.
 fn Group.confirm(edit self, actor: Size, space: Name, today: Date) {
   require actor < @members.size
-  claim is_fair(old @members, @members)
-  claim fails == (old self).refuses(actor, :confirm(space), today)
 
-  spec agrees = (old self).offers(actor, space) and not has_expired((old @members)[actor], today)
-  spec is_last = every i in 0..(old @members).size { i == actor or (old @members)[i].has_confirmed }
+  spec request = Request { was: old @members, actor, action: :confirm(space), today }
+  claim fails == request.is_refused()
+  claim is_fair(old @members, @members)
   claim every i, before in old @members {
-    if agrees and is_last {
+    if request.completes() {
       @members[i] == Resident {
         ..out_of_ring(before),
         space: offered_space(old @members, i),
         wishes: [],
         moved_from: before.space.name,
       }
-    } else if agrees and i == actor {
+    } else if request.agrees() and i == actor {
       @members[i] == Resident { ..before, has_confirmed: true }
     } else {
       @members[i] == before

@@ -5,10 +5,11 @@ import cli
 import error
 import io
 import system
+import ./actions { Action }
 import ./calendar { Today }
 import ./disagreements { disagreeing_records, rings_among }
 import ./folder { LockedFolder, SharedFolder }
-import ./group { Action, Group }
+import ./group { Group }
 import ./journal
 import ./locks
 import ./promises { is_harmless_sweep, nobody_moves }

@@ -2,9 +2,10 @@
 // needs, and has let go by the time that it returns.
 import io
 import uuid
+import ./actions { Action }
 import ./disagreements
 import ./folder { Complex, Entry, LockedFolder, SharedFolder, Unknown }
-import ./group { Action, Group, MarkEffect }
+import ./group { Group, MarkEffect }
 import ./journal
 import ./locks
 import ./promises {
