@@ -1,5 +1,5 @@
-// The rules for changing records. They use no files: a Group is the records that one command has
-// locked.
+// The rules for changing a Group, which is the records that one command has locked: an offer, a
+// sweep, a mark and each of a resident's actions. They use no files.
 import time { Date }
 import uuid { Uuid }
 import ./actions { Action, Request }
@@ -70,13 +70,6 @@ pub fn next_space(members: [Resident], at: Size) -> read Space {
   require at < members.size
 
   members[if at + 1 == members.size { 0 } else { at + 1 }].space
-}
-
-// The position of the member whom the ring offers the holder's space.
-fn taker_of(members: [Resident], holder: Size) -> Size {
-  require holder < members.size
-
-  if holder == 0 { members.size - 1 } else { holder - 1 }
 }
 
 pub fn Group.is_ring(self) -> Bool { not are_free(@members) }
@@ -161,6 +154,70 @@ pub fn Group.sweep(edit self, today: Today) {
     prove @members.map(each => each.unit) == (old @members).map(each => each.unit)
     prove can_trade(@members)
   }
+}
+
+// Marks the member's space as accessible or not. Their ring goes on, unless it would now leave
+// someone without the accessible space that they need and have. If the space becomes ordinary,
+// whoever is offered it has to confirm again.
+pub fn Group.mark(edit self, holder: Size, is_accessible: Bool) -> MarkEffect {
+  require holder < @members.size
+
+  spec own = (old @members)[holder]
+  spec space = Space { name: own.space.name, is_accessible }
+  spec becomes_ordinary = own.space.is_accessible and not is_accessible
+  claim fails == (own.needs_accessible and becomes_ordinary)
+  claim if fails or space == own.space { @members == old @members }
+  claim if succeeds { is_fair_mark(old @members, @members, space) }
+  claim respects_confirmations(old @members, @members)
+
+  // A ring ends just if it would now strand someone. Otherwise only the space changes, and the
+  // confirmation of whoever was offered it as accessible.
+  claim if succeeds and own.ring.size > 0 {
+    strands = any i in 0..@members.size { would_strand(@members[i], offered_space(@members, i)) }
+    every i, was in old @members {
+      if strands {
+        @members[i].ring.is_empty()
+      } else if i == holder {
+        @members[i] == Resident { ..was, space }
+      } else if becomes_ordinary and holder == next_position(i, @members.size) {
+        @members[i] == Resident { ..was, has_confirmed: false }
+      } else {
+        @members[i] == was
+      }
+    }
+  }
+
+  // The effect that's reported is the one that it had.
+  claim if succeeds {
+    match result {
+      :ring_unchanged => own.ring.is_empty() or (@is_ring() and not becomes_ordinary)
+      :called_off(members) => own.ring.size > 0 and members == own.ring and not @is_ring()
+      :made_ordinary(taker) => @is_ring() and becomes_ordinary and any i, member in @members {
+        member.unit == taker and holder == next_position(i, @members.size)
+      }
+    }
+  }
+
+  was_ring = @is_ring()
+  edit member = @members[holder]
+  marked = Space { name: member.space.name, is_accessible }
+  if marked == member.space { return :ring_unchanged }
+  if not member.can_use(marked) { fail Refusal.needed(marked.name, member.unit) }
+  member.space = marked
+  taker = taker_of(@members, holder)
+  if not is_accessible { @members[taker].has_confirmed = false }
+  call_off_if_broken(edit @members)
+
+  if not was_ring { return :ring_unchanged }
+  if not @is_ring() { return :called_off(@units()) }
+  if is_accessible { :ring_unchanged } else { :made_ordinary(@members[taker].unit) }
+}
+
+// The position of the member whom the ring offers the holder's space.
+fn taker_of(members: [Resident], holder: Size) -> Size {
+  require holder < members.size
+
+  if holder == 0 { members.size - 1 } else { holder - 1 }
 }
 
 // Carries out the action for the member at that position.
@@ -259,63 +316,6 @@ fn Group.set_need(edit self, actor: Size, needs_accessible: Bool) {
 
   @members[actor].needs_accessible = needs_accessible
   call_off_if_broken(edit @members)
-}
-
-// Marks the member's space as accessible or not. Their ring goes on, unless it would now leave
-// someone without the accessible space that they need and have. If the space becomes ordinary,
-// whoever is offered it has to confirm again.
-pub fn Group.mark(edit self, holder: Size, is_accessible: Bool) -> MarkEffect {
-  require holder < @members.size
-
-  spec own = (old @members)[holder]
-  spec space = Space { name: own.space.name, is_accessible }
-  spec becomes_ordinary = own.space.is_accessible and not is_accessible
-  claim fails == (own.needs_accessible and becomes_ordinary)
-  claim if fails or space == own.space { @members == old @members }
-  claim if succeeds { is_fair_mark(old @members, @members, space) }
-  claim respects_confirmations(old @members, @members)
-
-  // A ring ends just if it would now strand someone. Otherwise only the space changes, and the
-  // confirmation of whoever was offered it as accessible.
-  claim if succeeds and own.ring.size > 0 {
-    strands = any i in 0..@members.size { would_strand(@members[i], offered_space(@members, i)) }
-    every i, was in old @members {
-      if strands {
-        @members[i].ring.is_empty()
-      } else if i == holder {
-        @members[i] == Resident { ..was, space }
-      } else if becomes_ordinary and holder == next_position(i, @members.size) {
-        @members[i] == Resident { ..was, has_confirmed: false }
-      } else {
-        @members[i] == was
-      }
-    }
-  }
-
-  // The effect that's reported is the one that it had.
-  claim if succeeds {
-    match result {
-      :ring_unchanged => own.ring.is_empty() or (@is_ring() and not becomes_ordinary)
-      :called_off(members) => own.ring.size > 0 and members == own.ring and not @is_ring()
-      :made_ordinary(taker) => @is_ring() and becomes_ordinary and any i, member in @members {
-        member.unit == taker and holder == next_position(i, @members.size)
-      }
-    }
-  }
-
-  was_ring = @is_ring()
-  edit member = @members[holder]
-  marked = Space { name: member.space.name, is_accessible }
-  if marked == member.space { return :ring_unchanged }
-  if not member.can_use(marked) { fail Refusal.needed(marked.name, member.unit) }
-  member.space = marked
-  taker = taker_of(@members, holder)
-  if not is_accessible { @members[taker].has_confirmed = false }
-  call_off_if_broken(edit @members)
-
-  if not was_ring { return :ring_unchanged }
-  if not @is_ring() { return :called_off(@units()) }
-  if is_accessible { :ring_unchanged } else { :made_ordinary(@members[taker].unit) }
 }
 
 // A confirmation names the space, so that it can't be taken for a different move if another ring
