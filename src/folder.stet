@@ -124,6 +124,9 @@ pub fn open(path: Path, lock_wait: Duration, today: Today) -> SharedFolder {
   SharedFolder { files, complex, lock_wait, today }
 }
 
+// Fails at the first name that no space has. That needs no lock, since no mark changes a name.
+pub fn SharedFolder.check_space_names(self, names: [Name]) { _ = @complex.spaces_named(names) }
+
 // Locks these units' records, in the roster's order.
 pub fn SharedFolder.lock(self, units: [Name]) -> LockedFolder {
   from self

@@ -29,15 +29,21 @@ claim never uses journal.commit except [
 
 // Every change starts from current records.
 claim before store.save_changes(_, was, _) inside store.act,
+    store.post,
     store.try_leave,
     store.try_offer,
     store.sweep_ring {
   store.are_current(was)
 }
 
+claim before Group.apply(applied_to, _, _, _) inside store.act, store.post {
+  store.are_current(applied_to.members)
+}
+
 claim before store.save_mark(_, was, _, _) inside store.mark { store.are_current(was) }
 
 claim before LockedFolder.read_records(_, units) inside store.act,
+  store.post,
   store.try_leave,
   store.try_offer,
   store.sweep_ring,
@@ -103,8 +109,9 @@ table Exit | code: u8 {
 
 fn run(options: Options, today: Today) {
   // Only a resident's own post or search asks for their pause to end.
+  claim before store.post(_, unit, _) { options.command is :post(asker, _) and asker == unit }
   claim before store.act(_, unit, action) {
-    if action is :post(_) | :resume {
+    if action is :resume {
       options.command is :post(asker, _) | :search(asker) and asker == unit
     }
   }
@@ -142,14 +149,13 @@ fn init(path: Path, roster_file: Path) {
 // same time, at least one of their searches sees it.
 fn post(shared: SharedFolder, unit: Name, spaces: [Name]) {
   // A post clears the news of a move, so that's printed whatever becomes of the search.
-  claim after store.act(_, _, action) returned outcome {
-    if action is :post(_) {
-      any Console.print(text) returned _ { text == report.posted(outcome.was) }
-    }
+  claim after store.post(_, _, _) returned was {
+    any Console.print(text) returned _ { text == report.posted(was) }
   }
 
-  posted = store.act(shared, unit, :post(shared.complex.spaces_named(spaces)))
-  Console.print(report.posted(posted.was))
+  // A mistyped name is refused without waiting for a lock.
+  shared.check_space_names(spaces)
+  Console.print(report.posted(store.post(shared, unit, spaces)))
   search(shared, unit)
 }
 
@@ -164,12 +170,14 @@ fn withdraw(shared: SharedFolder, unit: Name, spaces: [Name]) {
   }
 
   // A mistyped name is refused, or it would look like a withdrawal that had worked.
-  _ = shared.complex.spaces_named(spaces)
+  shared.check_space_names(spaces)
   act(shared, unit, :withdraw(spaces))
 }
 
 fn act(shared: SharedFolder, unit: Name, action: Action) {
-  Console.print(report.status(store.act(shared, unit, action).group, unit, shared.today))
+  proved require action is not :post(_)
+
+  Console.print(report.status(store.act(shared, unit, action), unit, shared.today))
 }
 
 fn mark(shared: SharedFolder, space: Space) {

@@ -1,6 +1,7 @@
 // Reads and changes records while other terminals do too. Each public function here locks what it
 // needs, and has let go by the time that it returns.
 import io
+import time { Date }
 import uuid
 import ./actions { Action }
 import ./disagreements
@@ -18,29 +19,12 @@ import ./search { Pool }
 // This record names a ring whose members' records don't fit it.
 pub data Disagreement { record: Resident }
 
-// The resident's record as a command found it, and their group as it left it.
-pub data Outcome { was: Resident, group: Group }
-
-// Carries out one resident's action.
-pub fn act(shared: SharedFolder, unit: Name, action: Action) -> Outcome {
+// Carries out one resident's action, other than a post. Returns their group as that left it.
+pub fn act(shared: SharedFolder, unit: Name, action: Action) -> Group {
+  proved require action is not :post(_)
   claim locks.are_all_released()
-
   claim before Group.apply(applied_to, actor, asked, today) {
-    is_up_to_date(asked, action)
-      and today == shared.today
-      and applied_to.members.get(actor)?.unit == unit
-      and are_current(applied_to.members)
-  }
-
-  // What's saved is what the action made, and the resident is only told of it once it's saved.
-  claim before save_changes(_, was, saved) {
-    are_current(was) and any Group.apply(applied, _, _, _) returned _ { applied.members == saved }
-  }
-
-  claim if succeeds {
-    result.was.unit == unit and any save_changes(_, was, saved) returned _ {
-      was.has(result.was) and saved == result.group.members
-    }
+    asked == action and today == shared.today and applied_to.members.get(actor)?.unit == unit
   }
 
   // Only a confirmation moves anyone.
@@ -48,11 +32,55 @@ pub fn act(shared: SharedFolder, unit: Name, action: Action) -> Outcome {
     if action is :confirm(_) { has_checked_everyone() } else { nobody_moves(was, saved) }
   }
 
-  // Nothing fails once it's saved, so the caller can always tell the resident.
-  claim if fails { save_changes never returned _ }
+  // The resident is only told of it once it's saved, and nothing fails after that.
+  claim if succeeds {
+    any save_changes(_, _, saved) returned _ { saved == result.members }
+  } else {
+    save_changes never returned _
+  }
 
   // A ring's own records can't show that one of its spaces is someone else's.
   if action is :confirm(_) { _ = checked_records(shared) }
+  apply_and_save(lock_group(shared, unit), action, shared.today)
+}
+
+// Adds the spaces of these names to a resident's wishes. Returns the record that this replaced.
+pub fn post(shared: SharedFolder, unit: Name, names: [Name]) -> Resident {
+  claim locks.are_all_released()
+  claim before Group.apply(applied_to, actor, asked, today) {
+    is_current_post(asked, names)
+      and today == shared.today
+      and applied_to.members.get(actor)?.unit == unit
+  }
+
+  claim before save_changes(_, was, saved) { nobody_moves(was, saved) }
+
+  // The resident is only told of it once it's saved, and nothing fails after that.
+  claim if succeeds {
+    result.unit == unit and any save_changes(_, was, _) returned _ { was.has(result) }
+  } else {
+    save_changes never returned _
+  }
+
+  held = lock_group(shared, unit)
+  spaces = held.locked.read_complex().spaces_named(names)
+  _ = apply_and_save(held, :post(spaces), shared.today)
+  held.group.members[held.actor]
+}
+
+// It posts the spaces of these names, as they were last read under a lock.
+spec fn is_current_post(action: Action, names: [Name]) -> Bool {
+  action is :post(spaces)
+    and spaces.map(space => space.name) == names
+    and last LockedFolder.read_complex returned complex
+    and every space in spaces { complex.spaces.has(space) }
+}
+
+// A group whose records are still locked, and the position in it of the resident who is acting.
+data LockedGroup { locked: LockedFolder, group: Group, actor: Size }
+
+fn lock_group(shared: SharedFolder, unit: Name) -> LockedGroup {
+  from shared
 
   // Which records to lock is only known once the resident's own is locked, and it can change
   // whenever that's let go.
@@ -68,33 +96,24 @@ pub fn act(shared: SharedFolder, unit: Name, action: Action) -> Outcome {
       continue
     }
 
-    was = locked.read_records(units)
-    var now = Group.of(was) else fail Disagreement { record }
+    found = Group.of(locked.read_records(units)) else fail Disagreement { record }
     actor = units.find(unit) else panic("a unit is in its own group")
-    now.apply(actor, with_current_spaces(locked, action), shared.today)
-    save_changes(locked, was, now.members)
-    return Outcome { was: was[actor], group: now }
+    return LockedGroup { locked, group: found, actor }
   }
 }
 
-// It's the same action, though a post has its spaces as they were last read under a lock.
-spec fn is_up_to_date(current: Action, action: Action) -> Bool {
-  if action is :post(wanted) {
-    current is :post(spaces)
-      and spaces.map(space => space.name) == wanted.map(space => space.name)
-      and last LockedFolder.read_complex returned complex
-      and every space in spaces { complex.spaces.has(space) }
-  } else {
-    current == action
+fn apply_and_save(held: LockedGroup, action: Action, today: Date) -> Group {
+  proved require held.locked.holds_all(held.group.members) and today == held.locked.today()
+
+  // What's saved is what the action made.
+  claim before save_changes(_, _, saved) {
+    any Group.apply(applied, _, _, _) returned _ { applied.members == saved }
   }
-}
 
-// A post's spaces may have been marked since they were looked up.
-fn with_current_spaces(locked: LockedFolder, action: Action) -> Action {
-  claim if succeeds { is_up_to_date(result, action) }
-
-  :post(spaces) = action else return action
-  :post(locked.read_complex().spaces_named(spaces.map(space => space.name)))
+  var now = copy held.group
+  now.apply(held.actor, action, today)
+  save_changes(held.locked, held.group.members, now.members)
+  now
 }
 
 // The units whose records have to agree with this one. They're its ring's, unless it has none or
@@ -110,7 +129,7 @@ fn group_units(complex: Complex, record: Resident) -> List<Name> {
 // Withdraws all of a resident's wishes. Unlike `act`, it works in a ring whose records disagree.
 pub fn withdraw_all(shared: SharedFolder, unit: Name) -> Group {
   loop {
-    return act(shared, unit, :withdraw_all).group catch Disagreement(found) {
+    return act(shared, unit, :withdraw_all) catch Disagreement(found) {
       try_leave(shared, found.record) else continue
     }
   }
