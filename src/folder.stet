@@ -70,7 +70,7 @@ pub fn Complex.find_damage(self, records: [Resident]) -> Damaged? {
 // an io.Folder, which follows no link.
 pub type SharedFolder {
   files: io.Folder,
-  pub readonly complex: Complex,  // As it was then. A space may have been marked since.
+  pub readonly complex_at_open: Complex,  // It may lack marks, whether half written or made since.
   lock_wait: Duration,
   pub readonly today: Today,
 }
@@ -87,11 +87,11 @@ pub spec fn LockedFolder.holds_all(self, records: [Resident]) -> Bool {
   every record in records { @holds(record.unit) }
 }
 
-pub spec fn LockedFolder.holds_everyone(self) -> Bool { @units == @shared.complex.units }
+pub spec fn LockedFolder.holds_everyone(self) -> Bool { @units == @shared.units() }
 
 // Each unit that it holds has a byte in the lock file, and that byte is locked.
 spec fn LockedFolder.has_its_locks(self) -> Bool {
-  roster = @shared.complex.units
+  roster = @shared.units()
   (every unit in @units { roster.has(unit) }) and every number, unit in roster {
     if @holds(unit) { @locks.covers(number) }
   }
@@ -121,11 +121,16 @@ pub fn open(path: Path, lock_wait: Duration, today: Today) -> SharedFolder {
   files = io.Folder.open_to_edit(path)
   io.sync_parent(path)  // `create` may have been killed just before it made the name durable.
   complex = read_json<Complex>(files, "complex.json")
-  SharedFolder { files, complex, lock_wait, today }
+  SharedFolder { files, complex_at_open: complex, lock_wait, today }
 }
 
+// The units, in the roster's order. They never change.
+pub fn SharedFolder.units(self) -> [Name] { @complex_at_open.units }
+
 // Fails at the first name that no space has. That needs no lock, since no mark changes a name.
-pub fn SharedFolder.check_space_names(self, names: [Name]) { _ = @complex.spaces_named(names) }
+pub fn SharedFolder.check_space_names(self, names: [Name]) {
+  _ = @complex_at_open.spaces_named(names)
+}
 
 // Locks these units' records, in the roster's order.
 pub fn SharedFolder.lock(self, units: [Name]) -> LockedFolder {
@@ -134,19 +139,19 @@ pub fn SharedFolder.lock(self, units: [Name]) -> LockedFolder {
   claim if succeeds { result.today() == @today }
 
   for unit in units {
-    if not @complex.units.has(unit) { fail Unknown.unit(unit) }
+    if not @units().has(unit) { fail Unknown.unit(unit) }
   }
 
-  held = locks.lock_some(@lock_file(), @complex.units.map(unit => units.has(unit)), @lock_wait)
+  held = locks.lock_some(@lock_file(), @units().map(unit => units.has(unit)), @lock_wait)
   LockedFolder { shared: self, locks: held, units: proof_only(units) }
 }
 
 pub fn SharedFolder.lock_all(self) -> LockedFolder {
-  claim if succeeds { result.units == @complex.units and result.has_its_locks() }
+  claim if succeeds { result.units == @units() and result.has_its_locks() }
   claim if succeeds { result.holds_everyone() }
 
   held = locks.lock_all(@lock_file(), @lock_wait)
-  LockedFolder { shared: self, locks: held, units: proof_only(@complex.units) }
+  LockedFolder { shared: self, locks: held, units: proof_only(@units()) }
 }
 
 // A missing file isn't made again, since another process may hold locks on the one that was there.
@@ -171,7 +176,7 @@ fn SharedFolder.read_record(self, unit: Name) -> Resident {
 
 // Reads every record with no lock, so they may be out of date, and from different moments.
 pub fn SharedFolder.peek_records(self) -> List<Resident> {
-  claim if succeeds { result.map(record => record.unit) == @complex.units }
+  claim if succeeds { result.map(record => record.unit) == @units() }
 
   var unwritten = Map<Name, Resident>()
   for record in @read_entries().flat_map(entry => entry.records) {
@@ -180,13 +185,13 @@ pub fn SharedFolder.peek_records(self) -> List<Resident> {
     unwritten[record.unit] = record
   }
 
-  @complex.units.map(unit => unwritten.get(unit) else @read_record(unit))
+  @units().map(unit => unwritten.get(unit) else @read_record(unit))
 }
 
 // It's safe to call this with no lock, though other processes' entries may come and go meanwhile.
 pub fn SharedFolder.read_entries(self) -> List<Entry> {
   claim if succeeds {
-    every entry in result, record in entry.records { @complex.units.has(record.unit) }
+    every entry in result, record in entry.records { @units().has(record.unit) }
   }
 
   var entries = List<Entry>()
@@ -197,7 +202,7 @@ pub fn SharedFolder.read_entries(self) -> List<Entry> {
     file = "journal/{name}"
     entry = read_json<Entry>(@files, file) catch io.Error { reason: :missing, .. } { continue }
     if entry_file(entry) != file { fail Damaged { reason: "{file} is another unit's entry" } }
-    if not entry.records.all(record => @complex.units.has(record.unit)) {
+    if not entry.records.all(record => @units().has(record.unit)) {
       fail Damaged { reason: "{file} has an unknown unit" }
     }
 
@@ -207,18 +212,18 @@ pub fn SharedFolder.read_entries(self) -> List<Entry> {
   entries
 }
 
-// Reads the spaces again. They lack any mark that's still in the journal.
-pub fn LockedFolder.read_saved_complex(self) -> Complex {
+// Reads complex.json again. It lacks any mark that's still in the journal.
+pub fn LockedFolder.read_complex_without_journal(self) -> Complex {
   spaces = read_json<Complex>(@shared.files, "complex.json").spaces
-  Complex { units: @shared.complex.units, spaces }
+  Complex { units: @shared.units(), spaces }
 }
 
 // Returns the complex with every mark that has been made. A mark locks every record, so no other
 // can be made while any lock is held.
-pub fn LockedFolder.read_complex(self) -> Complex {
+pub fn LockedFolder.read_complex_with_all_marks(self) -> Complex {
   // The journal is read first, since another command may be finishing a mark that it has.
   unwritten = @shared.read_entries().filter_map(entry => entry.marked)
-  var complex = @read_saved_complex()
+  var complex = @read_complex_without_journal()
   for marked in unwritten { complex.mark(marked) }
   complex
 }
@@ -261,7 +266,7 @@ pub fn LockedFolder.save_space(self, marked: Space) {
       }
   }
 
-  var complex = @read_saved_complex()
+  var complex = @read_complex_without_journal()
   complex.mark(marked)
   @shared.files.save("complex.json", json.encode(complex))
 }

@@ -108,7 +108,7 @@ pub fn lock_settled(shared: SharedFolder, units: [Name]) -> LockedFolder {
 // Locks every record, and finishes every change that was left half done.
 pub fn lock_all_settled(shared: SharedFolder) -> LockedFolder {
   claim before commit(_, entry) { was_in_journal(entry) }
-  claim if succeeds { are_settled(shared.complex.units) }
+  claim if succeeds { are_settled(shared.units()) }
 
   locked = shared.lock_all()
   finish_all(locked, shared.read_entries())

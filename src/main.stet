@@ -48,7 +48,7 @@ claim before LockedFolder.read_records(_, units) inside store.act,
   store.try_offer,
   store.sweep_ring,
   store.mark,
-  store.snapshot { journal.are_settled(units) }
+  store.lock_and_read_all { journal.are_settled(units) }
 
 // Nobody moves until the command has found that every resident has a space of their own.
 claim before store.save_changes(_, was, now) {
@@ -187,13 +187,13 @@ fn mark(shared: SharedFolder, space: Space) {
 }
 
 fn list(shared: SharedFolder) {
-  records = store.snapshot(shared)
+  records = store.lock_and_read_all(shared)
   io.write_stdout(roster.format(records))
   warn_of_disagreements(records, rings_among(records))
 }
 
 fn list_rings(shared: SharedFolder) {
-  records = store.snapshot(shared)
+  records = store.lock_and_read_all(shared)
   rings = rings_among(records)
   io.write_stdout(report.rings_table(rings))
   warn_of_disagreements(records, rings)
@@ -204,7 +204,7 @@ fn list_rings(shared: SharedFolder) {
 fn sweep(shared: SharedFolder) {
   claim before store.save_changes(_, was, now) { is_harmless_sweep(was, now, shared.today) }
 
-  records = store.snapshot(shared)
+  records = store.lock_and_read_all(shared)
   rings = rings_among(records)
   warn_of_disagreements(records, rings)
 

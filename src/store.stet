@@ -40,7 +40,7 @@ pub fn act(shared: SharedFolder, unit: Name, action: Action) -> Group {
   }
 
   // A ring's own records can't show that one of its spaces is someone else's.
-  if action is :confirm(_) { _ = checked_records(shared) }
+  if action is :confirm(_) { _ = read_all_maybe_stale(shared) }
   apply_and_save(lock_group(shared, unit), action, shared.today)
 }
 
@@ -63,7 +63,7 @@ pub fn post(shared: SharedFolder, unit: Name, names: [Name]) -> Resident {
   }
 
   held = lock_group(shared, unit)
-  spaces = held.locked.read_complex().spaces_named(names)
+  spaces = held.locked.read_complex_with_all_marks().spaces_named(names)
   _ = apply_and_save(held, :post(spaces), shared.today)
   held.group.members[held.actor]
 }
@@ -72,7 +72,7 @@ pub fn post(shared: SharedFolder, unit: Name, names: [Name]) -> Resident {
 spec fn is_current_post(action: Action, names: [Name]) -> Bool {
   action is :post(spaces)
     and spaces.map(space => space.name) == names
-    and last LockedFolder.read_complex returned complex
+    and last LockedFolder.read_complex_with_all_marks returned complex
     and every space in spaces { complex.spaces.has(space) }
 }
 
@@ -81,6 +81,11 @@ data LockedGroup { locked: LockedFolder, group: Group, actor: Size }
 
 fn lock_group(shared: SharedFolder, unit: Name) -> LockedGroup {
   from shared
+  claim if succeeds {
+    result.group.members.get(result.actor)?.unit == unit
+      and result.locked.holds_all(result.group.members)
+      and result.locked.today() == shared.today
+  }
 
   // Which records to lock is only known once the resident's own is locked, and it can change
   // whenever that's let go.
@@ -90,7 +95,7 @@ fn lock_group(shared: SharedFolder, unit: Name) -> LockedGroup {
 
     locked = journal.lock_settled(shared, units)
     record = locked.read_record(unit)
-    needed = group_units(shared.complex, record)
+    needed = group_units(shared.units(), record)
     if needed != units {
       units = needed
       continue
@@ -118,11 +123,11 @@ fn apply_and_save(held: LockedGroup, action: Action, today: Date) -> Group {
 
 // The units whose records have to agree with this one. They're its ring's, unless it has none or
 // that has been damaged.
-fn group_units(complex: Complex, record: Resident) -> List<Name> {
+fn group_units(all_units: [Name], record: Resident) -> List<Name> {
   claim result.has(record.unit)
   claim every i in 0..result.size, j in 0..i { result[i] != result[j] }
 
-  members = Set.of(record.ring.filter(unit => complex.units.has(unit))).keys()
+  members = Set.of(record.ring.filter(unit => all_units.has(unit))).keys()
   if members.has(record.unit) { members } else { [record.unit] }
 }
 
@@ -146,9 +151,9 @@ fn try_leave(shared: SharedFolder, record: Resident) -> Group? {
   claim if succeeds and result is not none { save_changes returned _ }
 
   // If two records have one space, the ring may have completed before one of them was restored.
-  _ = checked_records(shared)
+  _ = read_all_maybe_stale(shared)
 
-  units = group_units(shared.complex, record)
+  units = group_units(shared.units(), record)
   locked = journal.lock_settled(shared, units)
   was = locked.read_records(units)
   actor = try was.find(record)
@@ -161,7 +166,7 @@ fn try_leave(shared: SharedFolder, record: Resident) -> Group? {
 // Ends the unit's pause, searches for a ring that it can be in, and holds its members in it.
 pub fn offer_ring(shared: SharedFolder, unit: Name) {
   loop {
-    records = checked_records(shared)
+    records = read_all_maybe_stale(shared)
 
     // The records are read again afterward. So if two people who could share a ring resume at the
     // same time, at least one of them sees it.
@@ -178,8 +183,8 @@ pub fn offer_ring(shared: SharedFolder, unit: Name) {
 
 // Offers each available resident, in the roster's order, the ring that their search would find.
 pub fn offer_all_rings(shared: SharedFolder, on_offer: fn([Name]) fails io.Error) {
-  var pool = available_residents(checked_records(shared))
-  for unit in shared.complex.units {
+  var pool = available_residents(read_all_maybe_stale(shared))
+  for unit in shared.units() {
     while pool.find_ring(unit) is some(ring) {
       if try_offer(shared, ring) {
         on_offer(ring)
@@ -187,7 +192,7 @@ pub fn offer_all_rings(shared: SharedFolder, on_offer: fn([Name]) fails io.Error
       } else {
         // Reading every record is slow, so it's only repeated when another terminal gets in the
         // way.
-        pool = available_residents(checked_records(shared))
+        pool = available_residents(read_all_maybe_stale(shared))
       }
     }
   }
@@ -196,18 +201,6 @@ pub fn offer_all_rings(shared: SharedFolder, on_offer: fn([Name]) fails io.Error
 fn available_residents(take records: List<Resident>) -> Pool {
   records.retain(record => record.ring.is_empty() and not record.is_paused())
   Pool.of(records)
-}
-
-// Returns every record, or fails if they don't fit together. It seldom takes locks, so that it
-// holds nobody up. So what it returns may be out of date.
-fn checked_records(shared: SharedFolder) -> List<Resident> {
-  claim if succeeds { has_checked_everyone() }
-
-  records = shared.peek_records()
-
-  // A mark, or a ring that completes during the reading, looks like damage. Only locks can tell
-  // them apart.
-  if shared.complex.find_damage(records) is none { records } else { snapshot(shared) }
 }
 
 fn try_offer(shared: SharedFolder, ring: [Name]) -> Bool {
@@ -282,11 +275,11 @@ pub fn mark(shared: SharedFolder, space: Space) -> MarkOutcome {
 
   // Every record stays locked, so that no command goes on with the space as it was.
   locked = journal.lock_all_settled(shared)
-  records = read_everyone(shared, locked)
+  records = read_all_under_lock(shared, locked)
   record =
     records.first_where(each => each.space.name == space.name) else fail Unknown.space(space.name)
 
-  units = group_units(shared.complex, record)
+  units = group_units(shared.units(), record)
   was = locked.read_records(units)
   var now = Group.of(was) else fail Disagreement { record }
   holder = was.find(record) else panic("it's in its own group, and has stayed locked")
@@ -352,23 +345,38 @@ fn changed_records(was: [Resident], now: [Resident]) -> List<Resident> {
   now.filter(member => not was.has(member))
 }
 
-// Returns every record, as they all were at one moment.
-pub fn snapshot(shared: SharedFolder) -> List<Resident> {
+// Returns every record, or fails if they don't fit together. It seldom takes locks, so that it
+// holds nobody up. So the records may be out of date, and from different moments.
+fn read_all_maybe_stale(shared: SharedFolder) -> List<Resident> {
+  claim if succeeds { has_checked_everyone() }
+
+  records = shared.peek_records()
+
+  // A mark, or a ring that completes during the reading, looks like damage. Only locks can tell
+  // them apart.
+  looks_sound = shared.complex_at_open.find_damage(records) is none
+  if looks_sound { records } else { lock_and_read_all(shared) }
+}
+
+// Returns every record, as they all were at one moment, or fails if they don't fit together. It has
+// let go of the locks by then.
+pub fn lock_and_read_all(shared: SharedFolder) -> List<Resident> {
   claim if succeeds { locks.are_all_released() }
-  claim if succeeds { result.map(record => record.unit) == shared.complex.units }
+  claim if succeeds { result.map(record => record.unit) == shared.units() }
   claim if succeeds {
-    last LockedFolder.read_saved_complex returned complex
+    last LockedFolder.read_complex_without_journal returned complex
       and have_own_spaces(result, complex.spaces)
   }
 
-  read_everyone(shared, journal.lock_all_settled(shared))
+  read_all_under_lock(shared, journal.lock_all_settled(shared))
 }
 
-// Fails if the records don't fit together. Every half-done change has to have been finished.
-fn read_everyone(shared: SharedFolder, locked: LockedFolder) -> List<Resident> {
-  proved require every unit in shared.complex.units { locked.holds(unit) }
+// The same, for a caller that holds every lock and has finished every half-done change. The records
+// stay current for as long as it holds them.
+fn read_all_under_lock(shared: SharedFolder, locked: LockedFolder) -> List<Resident> {
+  proved require every unit in shared.units() { locked.holds(unit) }
 
-  records = locked.read_records(shared.complex.units)
-  if locked.read_saved_complex().find_damage(records) is some(damage) { fail damage }
+  records = locked.read_records(shared.units())
+  if locked.read_complex_without_journal().find_damage(records) is some(damage) { fail damage }
   records
 }
