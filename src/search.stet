@@ -1,4 +1,5 @@
-// Finds a ring among residents' wishes.
+// Finds a ring among residents' wishes. Each resident is a node, numbered by their position, and a
+// ring is a chain of wishes that leads from the searcher back to the searcher.
 import graph { Graph }
 import ./resident { Name, Resident }
 
@@ -14,10 +15,10 @@ const batch_size = 64
 pub type Pool {
   units: List<Name>,
   nodes: Map<Name, Size>,
-  wishes: Graph,
-  wishers: Graph,  // The same edges, reversed.
+  wants: Graph,      // From each resident to the holders of their wishes, in the order of posting.
+  wanted_by: Graph,  // The same edges, reversed.
   is_removed: List<Bool>,
-  batch: Size? = none,
+  batch: Size? = none,  // Which batch of searchers `ways_back` is for.
   // ways_back[steps][node] has the bit of each searcher whom a chain of that many wishes leads to
   // from the node. After a removal it may have others too, but a removed node has none.
   ways_back: List<List<u64>> = [],
@@ -27,22 +28,23 @@ pub fn Pool.of(residents: [Resident]) -> Pool {
   units = residents.map(each => each.unit)
   var nodes = Map<Name, Size>()
   for node, unit in units { nodes[unit] = node }
-  wishes = wish_graph(residents)
-  wishers = wishes.reversed()
-  Pool { units, nodes, wishes, wishers, is_removed: List.filled(residents.size, false) }
+  wants = wish_graph(residents)
+  wanted_by = wants.reversed()
+  Pool { units, nodes, wants, wanted_by, is_removed: List.filled(residents.size, false) }
 }
 
 // Returns one of the shortest rings that the unit can be in, starting with it. Each member wants
-// the next one's space, and the last wants the first's. Ties go to the wishes that were posted
-// first.
+// the next one's space, and the last wants the first's. The tie rule picks the wishes that were
+// posted first.
 pub fn Pool.find_ring(edit self, unit: Name) -> List<Name>? {
-  start = try @nodes.get(unit)
-  if @is_removed[start] { return none }
-  if @batch != start / batch_size { @start_batch(start / batch_size) }
+  searcher = try @nodes.get(unit)
+  if @is_removed[searcher] { return none }
+  if @batch != searcher / batch_size { @start_batch(searcher / batch_size) }
 
-  // The shortest chain that leads back to the start can't have anyone twice.
+  // Shorter chains are tried first. So the one that's found can't have anyone twice, or cutting out
+  // the loop would leave a shorter one.
   for size in 2..=max_ring_size {
-    if @find_chain(start, size, bit_of(start)) is some(members) {
+    if @follow_and_prune(searcher, size, bit_of(searcher)) is some(members) {
       return members.map(node => @units[node])
     }
   }
@@ -59,7 +61,8 @@ pub fn Pool.remove(edit self, units: [Name]) {
   }
 }
 
-fn bit_of(searcher: Size) -> u64 { u64(1) << (searcher % batch_size) }
+// The bit that stands for this node, in its own batch of searchers.
+fn bit_of(node: Size) -> u64 { u64(1) << (node % batch_size) }
 
 fn Pool.start_batch(edit self, batch: Size) {
   @batch = batch
@@ -75,9 +78,9 @@ fn Pool.start_batch(edit self, batch: Size) {
 // Gives each resident the bits of all those whose spaces they want.
 fn Pool.one_step_further(self, ways: [u64]) -> List<u64> {
   var further = List.filled(ways.size, u64(0))
-  for holder, searchers in ways {
-    if searchers == 0 { continue }
-    for wisher in @wishers.successors(holder) { further[wisher] |= searchers }
+  for holder, bits in ways {
+    if bits == 0 { continue }
+    for wisher in @wanted_by.successors(holder) { further[wisher] |= bits }
   }
 
   for node, is_removed in @is_removed {
@@ -87,17 +90,22 @@ fn Pool.one_step_further(self, ways: [u64]) -> List<u64> {
   further
 }
 
-// Follows the earliest wishes that lead to the searcher in just that many steps. Returns the
-// residents whose wishes they are.
-fn Pool.find_chain(edit self, from: Size, steps: Size, searcher: u64) -> List<Size>? {
+// Follows wishes from the node, to reach the searcher in just that many steps. Returns the
+// residents whose wishes they are, and prunes from `ways_back` each dead end that it meets.
+//
+// The first chain that it finds is the one that the tie rule asks for. Each resident's wishes are
+// tried in the order of posting, and one is only passed over if no chain goes through it, since
+// `ways_back` never lacks a bit that it should have. So the chain has the searcher's earliest wish
+// that can close a ring of this size, then the next member's earliest, and so on.
+fn Pool.follow_and_prune(edit self, node: Size, steps: Size, searcher_bit: u64) -> List<Size>? {
   if steps == 0 { return [] }
-  for at in 0..@wishes.successors(from).size {
-    next = @wishes.successors(from)[at]
-    if (@ways_back[steps - 1][next] & searcher) == 0 { continue }
-    if @find_chain(next, steps - 1, searcher) is some(rest) { return [from] + rest }
+  for at in 0..@wants.successors(node).size {
+    next = @wants.successors(node)[at]
+    if (@ways_back[steps - 1][next] & searcher_bit) == 0 { continue }
+    if @follow_and_prune(next, steps - 1, searcher_bit) is some(rest) { return [node] + rest }
 
     // A removal has cut this way back, so it mustn't be tried again by another route.
-    @ways_back[steps - 1][next] &= ~searcher
+    @ways_back[steps - 1][next] &= ~searcher_bit
   }
 
   none
