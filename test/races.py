@@ -1,14 +1,14 @@
 #!/usr/bin/env python3
 """Runs real processes of $PROGRAM against each other, under the kernel's real locks and signals."""
 import fcntl
-import os
 import random
 import re
 import subprocess
 import time
 from concurrent.futures import ThreadPoolExecutor
 
-PROGRAM = os.environ["PROGRAM"]
+from helpers import PROGRAM, numbered_spaces, write_roster
+
 PATIENT = "--wait=5m"  # A slow machine mustn't look like a held lock.
 
 
@@ -32,10 +32,7 @@ def run(folder, *words):
 
 def make(folder, count):
     """Unit Un has space Sn. The first two spaces are accessible, and U0 needs that."""
-    with open("roster.csv", "w") as roster:
-        print("unit,space,accessible,needs_accessible", file=roster)
-        for n in range(count):
-            print(f"U{n},S{n},{'yes' if n < 2 else 'no'},{'yes' if n == 0 else 'no'}", file=roster)
+    write_roster(numbered_spaces(range(count)), accessible=[0, 1], in_need=[0])
     run(folder, "init", "roster.csv")
 
 

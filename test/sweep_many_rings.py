@@ -1,26 +1,19 @@
 #!/usr/bin/env python3
-"""Sweeps 15,000 units, 3,000 of them with 20 wishes each, which should take seconds.
+"""Has a sweep offer rings to most of 3,000 wishers among 15,000 units, and several sweeps end them.
 
-Processor time is judged, since a slow disk or a busy machine changes that least.
+Each command should take seconds. sweep_many_wishes.py is about searches that are long.
 """
 import fcntl
-import json
-import os
 import random
-import resource
 import subprocess
 import time
 from concurrent.futures import ThreadPoolExecutor
 
-PROGRAM = os.environ["PROGRAM"]
+from helpers import PROGRAM, numbered_spaces, seconds_used, write_roster, write_wishes
+
 UNITS, WISHERS, WISHES = 15_000, 3_000, 20
 SPACING = UNITS // WISHERS
 MAX_SECONDS = 30
-
-
-def seconds_used():
-    usage = resource.getrusage(resource.RUSAGE_CHILDREN)
-    return usage.ru_utime + usage.ru_stime
 
 
 def run(today, *words):
@@ -37,30 +30,13 @@ def run(today, *words):
 
 
 def make_folder():
-    with open("roster.csv", "w") as roster:
-        print("unit,space,accessible,needs_accessible", file=roster)
-        for n in range(UNITS):
-            print(f"U{n},S{n},no,no", file=roster)
+    """The wishers are evenly spaced, and each wants some of the others' spaces."""
+    write_roster(numbered_spaces(range(UNITS)))
     run("2027-01-08", "init", "roster.csv")
-
-
-def write_wishes(choices):
-    """Each wisher wants the spaces of some of choices(wisher). Posting them would offer the rings."""
     rng = random.Random(1)
     for wisher in range(WISHERS):
-        wishes = [f"S{other % WISHERS * SPACING}" for other in rng.sample(choices(wisher), WISHES)]
-        path = f"lot/residents/U{wisher * SPACING}.json"
-        with open(path) as file:
-            record = json.load(file)
-        with open(path, "w") as file:
-            json.dump({**record, "wishes": wishes}, file)
-
-
-def every_search_is_long_and_finds_nothing():
-    # Each of six blocks wants the next one's spaces, so every ring is one too long.
-    block = WISHERS // 6
-    write_wishes(lambda wisher: range((wisher // block + 1) * block, (wisher // block + 2) * block))
-    assert run("2027-01-08", "sweep") == ["Swept: 0 expired, 0 offered."]
+        others = rng.sample(range(wisher + 1, wisher + WISHERS), WISHES)
+        write_wishes(wisher * SPACING, numbered_spaces(n % WISHERS * SPACING for n in others))
 
 
 def rings_in(lines, label, ending):
@@ -81,7 +57,6 @@ def sweep_until_busy(held_unit):
 
 
 def most_are_offered_a_ring_and_several_sweeps_end_them():
-    write_wishes(lambda wisher: range(wisher + 1, wisher + WISHERS))
     offered = rings_in(run("2027-01-08", "sweep"), "Offered", ",")
     members = [unit for ring in offered for unit in ring]
     assert len(set(members)) == len(members) > WISHERS / 2
@@ -95,5 +70,4 @@ def most_are_offered_a_ring_and_several_sweeps_end_them():
 
 
 make_folder()
-every_search_is_long_and_finds_nothing()
 most_are_offered_a_ring_and_several_sweeps_end_them()
