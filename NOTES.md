@@ -28,10 +28,6 @@ README.md's limits say what a restored record or a wrong date can undo.
 These are the ones that neither SPEC.md nor README.md gives.
 
 ### Names
-- The terminal is trusted to name the resident who is using it, and to know that it's the office who
-  asks for a mark.
-- A resident is a unit (a flat). The units and spaces are fixed when the folder is made, and no space
-  is vacant.
 - A name is 1 to 100 bytes of Hangul syllables, Latin letters, digits and inner hyphens. It has to be
   typed as the roster has it, and no two units or spaces there may differ only in case.
 - In a roster's cell, a carriage return by itself counts as a line break.
